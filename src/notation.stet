@@ -1,0 +1,173 @@
+// The text of a recording's file, which people read and edit. README.md describes it.
+import system
+import unix
+import ./quoting { quote }
+import ./recording { Cue, Ending, Piece, Recording, Sink, Step, Stream, add_step }
+
+const first_line = "standin recording 1"
+
+pub data SyntaxError { line_number: Int, problem: Text }
+
+type Problem { text: Text }
+
+pub fn write(recording: Recording) -> Text {
+  var text = "{first_line}\n"
+  add_line(edit text, "helper", quote(system.raw_name_bytes(recording.helper)))
+  for argument in recording.arguments { add_line(edit text, "arg", pieces_text(argument)) }
+  text.add("\n")
+
+  for step in recording.steps {
+    match step {
+      :input(:exact(bytes)) => add_bytes(edit text, "stdin", bytes)
+      :cue(cue) => add_line(edit text, "caller", cue_text(cue))
+      :output(sink, bytes) => add_bytes(edit text, sink.name, bytes)
+      :close(stream) => add_line(edit text, "close", stream.name)
+    }
+  }
+
+  text + ending_text(recording.ending) + "\n"
+}
+
+fn add_line(edit text: Text, keyword: Str, rest: Str) { text.add("{keyword.pad_end(6)} {rest}\n") }
+
+// Each line of the conversation gets a line of the file, so that recordings compare well.
+fn add_bytes(edit text: Text, keyword: Str, bytes: [u8]) {
+  var start = 0
+  while start < bytes.size {
+    end = if bytes[start..].find('\n') is some(at) { start + at + 1 } else { bytes.size }
+    add_line(edit text, keyword, quote(bytes[start..end]))
+    start = end
+  }
+}
+
+pub fn pieces_text(pieces: [Piece]) -> Text {
+  if pieces.is_empty() { return quote("") }
+  pieces
+    .map(piece => match piece {
+      :exact(bytes) => quote(bytes)
+    })
+    .join(" ")
+}
+
+pub fn cue_text(cue: Cue) -> Text {
+  match cue {
+    :close(stream) => "closes {stream.name}"
+    :signal(signal) => "sends {recording.signal_name(signal)}"
+  }
+}
+
+pub fn ending_text(ending: Ending) -> Text {
+  match ending {
+    :exited(code) => "exit {code}"
+    :killed(signal) => "killed {recording.signal_name(signal)}"
+  }
+}
+
+// What has been read of a file so far.
+type Draft {
+  has_first_line: Bool = false,
+  helper: Text? = none,
+  arguments: List<List<Piece>> = [],
+  steps: List<Step> = [],
+  ending: Ending? = none,
+}
+
+pub fn parse(file: [u8]) -> Recording {
+  var draft = Draft {}, line_number = 0
+  for untrimmed in file.trim_end().split('\n') {
+    line_number += 1
+    line = untrimmed.trim()
+    if line.is_empty() or line.starts_with("#") { continue }
+    draft.add(line) catch e { fail SyntaxError { line_number, problem: e.text } }
+  }
+
+  helper = draft.helper else fail SyntaxError { line_number, problem: "no helper is named" }
+  ending = draft.ending
+    else fail SyntaxError { line_number, problem: "it doesn't end with `exit` or `killed`" }
+  Recording { helper, arguments: take draft.arguments, steps: take draft.steps, ending }
+}
+
+fn check(holds: Bool, problem: Str) {
+  if not holds { fail Problem { text: problem } }
+}
+
+fn Draft.add(edit self, line: [u8]) {
+  if not @has_first_line {
+    check(line == first_line.bytes, "expected `standin recording 1`")
+    @has_first_line = true
+    return
+  }
+
+  check(@ending is none, "nothing can follow `exit` or `killed`")
+  (keyword, rest) = first_word(line.utf8() else fail Problem { text: "the line isn't UTF-8" })
+  match keyword {
+    "helper" => {
+      check(@helper is none, "the helper is named twice")
+      @helper = system.decode_file_name(parse_bytes(rest))
+    }
+    "arg" => @arguments.push(parse_pieces(rest))
+    "stdin" => for piece in take parse_pieces(rest) { @add_step(:input(piece)) }
+    "stdout" => @add_step(:output(:stdout, parse_bytes(rest)))
+    "stderr" => @add_step(:output(:stderr, parse_bytes(rest)))
+    "caller" => @add_step(:cue(parse_cue(rest)))
+    "close" => @add_step(:close(parse_stream(rest)))
+    "exit" => @ending = :exited(parse_exit_code(rest))
+    "killed" => @ending = :killed(parse_signal(rest))
+    else => fail Problem { text: "unknown word {quote(keyword.first_bytes(40))}" }
+  }
+}
+
+fn Draft.add_step(edit self, take step: Step) { add_step(edit @steps, step) }
+
+fn first_word(text: Str) -> (Str, Str) {
+  (word, rest) = text.cut(' ')
+  (word, (rest else "").trim_start())
+}
+
+fn parse_pieces(text: Str) -> List<Piece> {
+  check(not text.is_empty(), "expected a string in quotes")
+  var pieces = List<Piece>(), rest = text.bytes
+  while not rest.is_empty() {
+    check(rest.starts_with("\""), "expected a string in quotes")
+    (bytes, size) = quoting.unquote(rest) catch e {
+      fail Problem { text: if e is :unclosed { "a quote isn't closed" } else { "unknown escape" } }
+    }
+
+    if not bytes.is_empty() { pieces.push(:exact(bytes)) }
+    rest = rest[size..].trim_start()
+  }
+
+  pieces
+}
+
+fn parse_bytes(text: Str) -> List<u8> {
+  var all = List<u8>()
+  for piece in parse_pieces(text) {
+    match piece {
+      :exact(bytes) => all.extend(bytes)
+    }
+  }
+
+  all
+}
+
+fn parse_cue(text: Str) -> Cue {
+  match first_word(text) {
+    ("closes", stream) => :close(parse_stream(stream))
+    ("sends", signal) => :signal(parse_signal(signal))
+    else => fail Problem { text: "expected `closes` or `sends`" }
+  }
+}
+
+fn parse_stream(text: Str) -> Stream {
+  Stream.from_name(text) else fail Problem { text: "expected stdin, stdout or stderr" }
+}
+
+fn parse_signal(text: Str) -> unix.SignalKind {
+  recording.signal_named(text) else fail Problem { text: "expected a signal, such as SIGTERM" }
+}
+
+fn parse_exit_code(text: Str) -> u8 {
+  if text.to_u64() is some(number) and u8.of(number) is some(code) { return code }
+  fail Problem { text: "expected an exit status from 0 to 255" }
+}

@@ -1,0 +1,74 @@
+const sample = """
+  standin recording 1
+  helper "calc"
+  arg    "--base=10"
+  arg    ""
+
+  stdout "> "
+  stdin  "1 +\\n"
+  stdin  "2\\n"
+  stderr "\\xff\\n"
+  caller closes stdin
+  close  stdout
+  caller sends SIGINT
+  killed SIGSEGV
+
+  """
+
+test "a file reads as its steps, and is written back the same" {
+  parsed = parse(sample)
+  expect parsed == Recording {
+    helper: "calc",
+    arguments: [[:exact("--base=10".bytes)], []],
+    steps: [
+      :output(:stdout, "> ".bytes),
+      :input(:exact("1 +\n2\n".bytes)),
+      :output(:stderr, [0xff, '\n']),
+      :cue(:close(:stdin)),
+      :close(:stdout),
+      :cue(:signal(:int)),
+    ],
+    ending: :killed(:segv),
+  }
+
+  expect write(parsed) == sample
+}
+
+test "comments, indentation and CR LF are ignored" {
+  expect parse("# A note.\n" + sample.replace("\n", "\r\n  ")) == parse(sample)
+}
+
+test "any conversation reads back" (steps: List<Step>, ending: Ending) {
+  var joined = List<Step>()
+  for step in steps { add_step(edit joined, step) }
+  original = Recording { helper: "h", steps: joined, ending }
+  expect parse(write(original)) == original
+}
+
+test "a file that's cut short is refused" {
+  expect parse(sample[..each(0..sample.size - 1)]) fails SyntaxError { .. }
+}
+
+test "a damaged file doesn't cause a panic" (position: u16, byte: u8) {
+  var file = copy sample.bytes
+  file[Int(position) % file.size] = byte
+  _ = parse(file) catch _ { return }
+}
+
+// Returns why a file with these lines after its header is refused.
+fn problem_with(lines: Str) -> Text {
+  _ = parse("standin recording 1\nhelper \"h\"\n{lines}") catch e {
+    return "{e.line_number}: {e.problem}"
+  }
+
+  "no problem"
+}
+
+test "a mistake is reported with its line" {
+  expect problem_with("exit 256") == "3: expected an exit status from 0 to 255"
+  expect problem_with("exit 0\nexit 1") == "4: nothing can follow `exit` or `killed`"
+  expect problem_with("stdin hello") == "3: expected a string in quotes"
+  expect problem_with("\nstdout \"a") == "4: a quote isn't closed"
+  expect problem_with("say \"a\"") == "3: unknown word \"say\""
+  expect problem_with("killed TERM") == "3: expected a signal, such as SIGTERM"
+}

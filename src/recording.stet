@@ -1,0 +1,66 @@
+// What a recording holds: the helper's command line, and both sides of the conversation in order.
+import unix { SignalKind }
+
+pub type Stream = stdin | stdout | stderr
+
+// A stream that the helper writes to.
+pub type Sink = Stream where it is not :stdin
+
+// Part of an argument, or of the caller's input.
+pub type Piece = exact(List<u8>)
+
+// Something that the caller does, apart from writing.
+pub type Cue = close(Stream) | signal(SignalKind)
+
+pub type Step =
+  | input(Piece)
+  | cue(Cue)
+  | output(Sink, List<u8>)
+  | close(Stream)  // The helper closes a stream, and keeps running.
+
+pub type Ending = exited(u8) | killed(SignalKind)
+
+pub data Recording {
+  helper: Text,  // The helper's file name, without its folder.
+  arguments: List<List<Piece>> = [],
+  steps: List<Step> = [],
+  ending: Ending,
+}
+
+// Adds a step, joining it to the last one if they are bytes of the same stream. So a recording
+// doesn't depend on how reads happened to split them.
+pub fn add_step(edit steps: List<Step>, take step: Step) {
+  if step is :input(:exact(bytes)) {
+    if bytes.is_empty() { return }
+    if edit steps.last() is some(:input(:exact(earlier))) { return earlier.extend(bytes) }
+  }
+
+  if step is :output(sink, bytes) {
+    if bytes.is_empty() { return }
+    if edit steps.last() is some(:output(earlier_sink, earlier)) and earlier_sink == sink {
+      return earlier.extend(bytes)
+    }
+  }
+
+  steps.push(step)
+}
+
+pub fn signal_name(signal: SignalKind) -> Text { "SIG{signal.name.upper_ascii()}" }
+
+pub fn signal_named(name: Str) -> SignalKind? {
+  SignalKind.from_name((try name.strip_prefix("SIG")).lower_ascii())
+}
+
+test "bytes are joined only to the step before, and only on the same stream" {
+  var steps = List<Step>()
+  for text in ["a", "", "b"] { add_step(edit steps, :input(:exact(text.bytes))) }
+  for text in ["c", "d"] { add_step(edit steps, :output(:stdout, text.bytes)) }
+  add_step(edit steps, :output(:stderr, "e".bytes))
+  add_step(edit steps, :input(:exact("f".bytes)))
+  expect steps == [
+    :input(:exact("ab".bytes)),
+    :output(:stdout, "cd".bytes),
+    :output(:stderr, "e".bytes),
+    :input(:exact("f".bytes)),
+  ]
+}
