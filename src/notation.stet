@@ -49,6 +49,11 @@ pub fn pieces_text(pieces: [Piece]) -> Text {
     .join(" ")
 }
 
+// Writes a command line on one line, with commas between the arguments.
+pub fn command_text(helper: Str, arguments: [List<Piece>]) -> Text {
+  "{helper} [{arguments.map(argument => pieces_text(argument)).join(", ")}]"
+}
+
 pub fn cue_text(cue: Cue) -> Text {
   match cue {
     :close(stream) => "closes {stream.name}"
