@@ -1,0 +1,110 @@
+// Matches bytes against a pattern as they arrive.
+
+pub type Class = digit | hex_digit | non_space | in_line
+
+pub type Symbol =
+  | exact(u8)
+  | one(Class)  // one byte of the class
+  | run(Class)  // one byte of the class or more
+
+pub table is_in(class: Class, byte: u8) -> Bool {
+  :digit     | '0'..='9'                           => true
+  :hex_digit | '0'..='9' or 'a'..='f' or 'A'..='F' => true
+  :non_space | ' ' or '\t' or '\r' or '\n'         => false
+  :in_line   | '\r' or '\n'                        => false
+  :non_space | _                                   => true
+  :in_line   | _                                   => true
+  _          | _                                   => false
+}
+
+fn accepts(symbol: Symbol, byte: u8) -> Bool {
+  match symbol {
+    :exact(expected) => byte == expected
+    :one(class) | :run(class) => is_in(class, byte)
+  }
+}
+
+// Whether `bytes` are a way to say the whole of `pattern`.
+pub spec fn fits(pattern: [Symbol], bytes: [u8]) -> Bool {
+  claim if result { bytes.size >= pattern.size }
+
+  symbol = pattern.last() else return bytes.size == 0
+  byte = bytes.last() else return false
+  earlier = bytes[..bytes.size - 1]
+  match symbol {
+    :exact(expected) => byte == expected and fits(pattern[..pattern.size - 1], earlier)
+    :one(class) => is_in(class, byte) and fits(pattern[..pattern.size - 1], earlier)
+    :run(class) =>
+      is_in(class, byte) and (fits(pattern[..pattern.size - 1], earlier) or fits(pattern, earlier))
+  }
+}
+
+// How many symbols `bytes` get through, or none if they stray from the pattern. A run ends at the
+// first byte that the next symbol accepts.
+pub spec fn progress(pattern: [Symbol], bytes: [u8]) -> Int? {
+  claim if result is some(count) { 0 <= count <= pattern.size }
+
+  byte = bytes.last() else return 0
+  count = try progress(pattern, bytes[..bytes.size - 1])
+  if count < pattern.size and fits(pattern[count..count + 1], [byte]) { return count + 1 }
+  if count > 0 and pattern[count - 1] is :run(class) and is_in(class, byte) { return count }
+  none
+}
+
+pub type Matcher {
+  pub readonly pattern: List<Symbol>,
+  pub readonly heard: List<u8>,
+  pub readonly matched: Size,  // how many of the pattern's symbols have arrived
+}
+  claim @matched <= @pattern.size and fits(@pattern[..@matched], @heard)
+  // Only the bytes count, and not how they were split.
+  claim progress(@pattern, @heard) == @matched
+
+pub fn Matcher.new(take pattern: List<Symbol>) -> Matcher {
+  claim result.pattern == old pattern and result.heard.is_empty() and result.matched == 0
+
+  Matcher { pattern, heard: [], matched: 0 }
+}
+
+pub fn Matcher.is_complete(self) -> Bool { @matched == @pattern.size }
+
+// Takes bytes up to the first that strays from the pattern, and returns how many it took.
+pub fn Matcher.hear(edit self, bytes: [u8]) -> Size {
+  claim result <= bytes.size and @heard == old @heard + bytes[..result]
+  claim if result < bytes.size { progress(@pattern, @heard + [bytes[result]]) is none }
+  claim @pattern == old @pattern and @matched >= old @matched
+
+  for at, byte in bytes {
+    invariant @heard == old @heard + bytes[..at]
+    invariant @pattern == old @pattern and @matched >= old @matched
+
+    if not @hear_byte(byte) { return at }
+  }
+
+  bytes.size
+}
+
+fn Matcher.hear_byte(edit self, byte: u8) -> Bool {
+  claim result == (progress(@pattern, old @heard + [byte]) is not none)
+  claim @heard == if result { old @heard + [byte] } else { old @heard }
+  claim @pattern == old @pattern and @matched >= old @matched
+
+  if @matched < @pattern.size and accepts(@pattern[@matched], byte) {
+    @matched += 1
+  } else if not (@matched > 0 and @pattern[@matched - 1] is :run(class) and is_in(class, byte)) {
+    return false
+  }
+
+  @heard.push(byte)
+  true
+}
+
+// Where nothing is marked as changing, only the recorded bytes themselves will do.
+pub proof fn exact_patterns_fit_only_their_bytes(pattern: [Symbol], bytes: [u8]) {
+  require pattern.all(symbol => symbol is :exact(_))
+  claim fits(pattern, bytes) == (pattern == bytes.map(byte => Symbol.exact(byte)))
+
+  if pattern.size > 0 and bytes.size > 0 {
+    exact_patterns_fit_only_their_bytes(pattern[..pattern.size - 1], bytes[..bytes.size - 1])
+  }
+}
