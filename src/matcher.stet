@@ -99,6 +99,12 @@ fn Matcher.hear_byte(edit self, byte: u8) -> Bool {
   true
 }
 
+// Returns the finished matcher if `bytes` are the whole of `pattern`.
+pub fn whole_match(take pattern: List<Symbol>, bytes: [u8]) -> Matcher? {
+  var matcher = Matcher.new(pattern)
+  if matcher.hear(bytes) == bytes.size and matcher.is_complete() { matcher } else { none }
+}
+
 // Where nothing is marked as changing, only the recorded bytes themselves will do.
 pub proof fn exact_patterns_fit_only_their_bytes(pattern: [Symbol], bytes: [u8]) {
   require pattern.all(symbol => symbol is :exact(_))

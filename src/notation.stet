@@ -1,6 +1,8 @@
 // The text of a recording's file, which people read and edit. README.md describes it.
 import system
 import unix
+import ./marks { Mark }
+import ./order { OrderCheck }
 import ./quoting { quote }
 import ./recording { Cue, Ending, Piece, Recording, Sink, Step, Stream, add_step }
 
@@ -16,11 +18,15 @@ pub fn write(recording: Recording) -> Text {
   for argument in recording.arguments { add_line(edit text, "arg", pieces_text(argument)) }
   text.add("\n")
 
-  for step in recording.steps {
+  for at, step in recording.steps {
     match step {
-      :input(:exact(bytes)) => add_bytes(edit text, "stdin", bytes)
+      :input(piece) => {
+        continues_line =
+          at > 0 and recording.steps[at - 1] is :input(before) and not ends_line(before)
+        add_piece(edit text, "stdin", piece, continues_line)
+      }
       :cue(cue) => add_line(edit text, "caller", cue_text(cue))
-      :output(sink, bytes) => add_bytes(edit text, sink.name, bytes)
+      :output(sink, bytes) => add_bytes(edit text, sink.name, bytes, false)
       :close(stream) => add_line(edit text, "close", stream.name)
     }
   }
@@ -30,23 +36,41 @@ pub fn write(recording: Recording) -> Text {
 
 fn add_line(edit text: Text, keyword: Str, rest: Str) { text.add("{keyword.pad_end(6)} {rest}\n") }
 
+fn add_part(edit text: Text, keyword: Str, part: Str, continues_line: Bool) {
+  if not continues_line { return add_line(edit text, keyword, part) }
+  _ = text.pop()
+  text.add(" {part}\n")
+}
+
+fn ends_line(piece: Piece) -> Bool { piece is :exact(bytes) and bytes.ends_with("\n") }
+
+fn add_piece(edit text: Text, keyword: Str, piece: Piece, continues_line: Bool) {
+  match piece {
+    :exact(bytes) => add_bytes(edit text, keyword, bytes, continues_line)
+    :mark(_) => add_part(edit text, keyword, piece_text(piece), continues_line)
+  }
+}
+
 // Each line of the conversation gets a line of the file, so that recordings compare well.
-fn add_bytes(edit text: Text, keyword: Str, bytes: [u8]) {
+fn add_bytes(edit text: Text, keyword: Str, bytes: [u8], continues_line: Bool) {
   var start = 0
   while start < bytes.size {
     end = if bytes[start..].find('\n') is some(at) { start + at + 1 } else { bytes.size }
-    add_line(edit text, keyword, quote(bytes[start..end]))
+    add_part(edit text, keyword, quote(bytes[start..end]), continues_line and start == 0)
     start = end
+  }
+}
+
+fn piece_text(piece: Piece) -> Text {
+  match piece {
+    :exact(bytes) => quote(bytes)
+    :mark(mark) => "<{mark.name}>"
   }
 }
 
 pub fn pieces_text(pieces: [Piece]) -> Text {
   if pieces.is_empty() { return quote("") }
-  pieces
-    .map(piece => match piece {
-      :exact(bytes) => quote(bytes)
-    })
-    .join(" ")
+  pieces.map(piece_text).join(" ")
 }
 
 // Writes a command line on one line, with commas between the arguments.
@@ -75,6 +99,7 @@ type Draft {
   arguments: List<List<Piece>> = [],
   steps: List<Step> = [],
   ending: Ending? = none,
+  order: OrderCheck = OrderCheck {},
 }
 
 pub fn parse(file: [u8]) -> Recording {
@@ -110,19 +135,27 @@ fn Draft.add(edit self, line: [u8]) {
       check(@helper is none, "the helper is named twice")
       @helper = system.decode_file_name(parse_bytes(rest))
     }
-    "arg" => @arguments.push(parse_pieces(rest))
+    "arg" => @arguments.push(parse_argument(rest))
     "stdin" => for piece in take parse_pieces(rest) { @add_step(:input(piece)) }
     "stdout" => @add_step(:output(:stdout, parse_bytes(rest)))
     "stderr" => @add_step(:output(:stderr, parse_bytes(rest)))
     "caller" => @add_step(:cue(parse_cue(rest)))
     "close" => @add_step(:close(parse_stream(rest)))
-    "exit" => @ending = :exited(parse_exit_code(rest))
-    "killed" => @ending = :killed(parse_signal(rest))
+    "exit" => @end(:exited(parse_exit_code(rest)))
+    "killed" => @end(:killed(parse_signal(rest)))
     else => fail Problem { text: "unknown word {quote(keyword.first_bytes(40))}" }
   }
 }
 
-fn Draft.add_step(edit self, take step: Step) { add_step(edit @steps, step) }
+fn Draft.add_step(edit self, take step: Step) {
+  if @order.admit(step) is some(fault) { fail Problem { text: fault.message } }
+  add_step(edit @steps, step)
+}
+
+fn Draft.end(edit self, ending: Ending) {
+  if @order.fault_at_end() is some(fault) { fail Problem { text: fault.message } }
+  @ending = ending
+}
 
 fn first_word(text: Str) -> (Str, Str) {
   (word, rest) = text.cut(' ')
@@ -133,6 +166,12 @@ fn parse_pieces(text: Str) -> List<Piece> {
   check(not text.is_empty(), "expected a string in quotes")
   var pieces = List<Piece>(), rest = text.bytes
   while not rest.is_empty() {
+    if rest.strip_prefix("<") is some(opened) and opened.cut('>') is (inside, some(after)) {
+      pieces.push(parse_mark(inside.utf8_lossy()))
+      rest = after.trim_start()
+      continue
+    }
+
     check(rest.starts_with("\""), "expected a string in quotes")
     (bytes, size) = quoting.unquote(rest) catch e {
       fail Problem { text: if e is :unclosed { "a quote isn't closed" } else { "unknown escape" } }
@@ -145,12 +184,27 @@ fn parse_pieces(text: Str) -> List<Piece> {
   pieces
 }
 
+fn parse_mark(name: Str) -> Piece {
+  known = Mark.all.map(mark => "<{mark.name}>").join(", ")
+  :mark(Mark.from_name(name) else fail Problem { text: "expected one of the marks {known}" })
+}
+
+fn parse_argument(text: Str) -> List<Piece> {
+  pieces = parse_pieces(text)
+  for at in 1..pieces.size {
+    if pieces[at - 1].is_open_ended() {
+      check(pieces[at] is :exact(_), order.Fault.unended_mark.message)
+    }
+  }
+
+  pieces
+}
+
 fn parse_bytes(text: Str) -> List<u8> {
   var all = List<u8>()
   for piece in parse_pieces(text) {
-    match piece {
-      :exact(bytes) => all.extend(bytes)
-    }
+    :exact(bytes) = piece else fail Problem { text: "only arguments and stdin can have marks" }
+    all.extend(bytes)
   }
 
   all

@@ -39,8 +39,11 @@ test "comments, indentation and CR LF are ignored" {
 }
 
 test "any conversation reads back" (steps: List<Step>, ending: Ending) {
-  var joined = List<Step>()
-  for step in steps { add_step(edit joined, step) }
+  var joined = List<Step>(), order = OrderCheck {}
+  for step in steps + [:input(:exact("\n".bytes))] {
+    if order.admit(step) is none { add_step(edit joined, step) }
+  }
+
   original = Recording { helper: "h", steps: joined, ending }
   expect parse(write(original)) == original
 }
@@ -71,4 +74,30 @@ test "a mistake is reported with its line" {
   expect problem_with("\nstdout \"a") == "4: a quote isn't closed"
   expect problem_with("say \"a\"") == "3: unknown word \"say\""
   expect problem_with("killed TERM") == "3: expected a signal, such as SIGTERM"
+}
+
+test "marks stay on the line that they're part of" {
+  text = """
+    standin recording 1
+    helper "h"
+    arg    "--day=" <date>
+
+    stdin  <time> " get " <word> "\\n"
+    stdin  <number>
+    caller closes stdin
+    exit 0
+
+    """
+  expect parse(text).arguments == [[:exact("--day=".bytes), :mark(:date)]]
+  expect write(parse(text)) == text
+}
+
+test "steps that can't be played are refused" {
+  unended = order.Fault.unended_mark.message
+  expect problem_with("stdin <word>\nstdout \"a\"") == "4: {unended}"
+  expect problem_with("stdin <word>\nstdin \"\"\nexit 0") == "5: {unended}"
+  expect problem_with("{each("arg", "stdin")} <word> <date>") == "3: {unended}"
+  expect problem_with("caller closes stdin\nstdin \"a\"") == "4: that stream is already closed"
+  expect problem_with("close stderr\nstderr \"a\"") == "4: that stream is already closed"
+  expect problem_with("stdin <day>").starts_with("3: expected one of the marks <date>, ")
 }

@@ -1,5 +1,7 @@
 // What a recording holds: the helper's command line, and both sides of the conversation in order.
 import unix { SignalKind }
+import ./marks { Mark }
+import ./matcher { Symbol }
 
 pub type Stream = stdin | stdout | stderr
 
@@ -7,7 +9,16 @@ pub type Stream = stdin | stdout | stderr
 pub type Sink = Stream where it is not :stdin
 
 // Part of an argument, or of the caller's input.
-pub type Piece = exact(List<u8>)
+pub type Piece = exact(List<u8>) | mark(Mark)
+
+pub fn Piece.symbols(self) -> List<Symbol> {
+  match self {
+    :exact(bytes) => bytes.map(byte => Symbol.exact(byte))
+    :mark(mark) => mark.symbols()
+  }
+}
+
+pub fn Piece.is_open_ended(self) -> Bool { self is :mark(mark) and mark.is_open_ended() }
 
 // Something that the caller does, apart from writing.
 pub type Cue = close(Stream) | signal(SignalKind)
