@@ -15,13 +15,20 @@ pub table Mark | shape: Str = "" | run: Class? = none {
 // Only what follows an open-ended mark shows that all of it has arrived.
 pub fn Mark.is_open_ended(self) -> Bool { @run is not none }
 
+table shape_symbol(byte: u8) -> Symbol {
+  '9'  => :one(:digit)
+  'f'  => :one(:hex_digit)
+  else => :exact(byte)
+}
+
+pub spec fn symbols_of(mark: Mark) -> [Symbol] {
+  if mark.run is some(class) { [:run(class)] } else { mark.shape.bytes.map(shape_symbol) }
+}
+
 pub fn Mark.symbols(self) -> List<Symbol> {
-  if @run is some(class) { return [:run(class)] }
-  @shape.bytes.map(byte => match byte {
-    '9' => Symbol.one(:digit)
-    'f' => Symbol.one(:hex_digit)
-    else => Symbol.exact(byte)
-  })
+  claim result == symbols_of(self)
+
+  if @run is some(class) { [:run(class)] } else { @shape.bytes.map(shape_symbol) }
 }
 
 test "each mark fits its own kind of detail, and no other" {

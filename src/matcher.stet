@@ -114,3 +114,22 @@ pub proof fn exact_patterns_fit_only_their_bytes(pattern: [Symbol], bytes: [u8])
     exact_patterns_fit_only_their_bytes(pattern[..pattern.size - 1], bytes[..bytes.size - 1])
   }
 }
+
+// Whether `bytes` begin with a way to say the whole of `pattern`.
+pub spec fn begins_with(bytes: [u8], pattern: [Symbol]) -> Bool {
+  fits(pattern, bytes) or (bytes.size > 0 and begins_with(bytes[..bytes.size - 1], pattern))
+}
+
+// Whoever has said a pattern has said each of its beginnings.
+pub proof fn beginnings_were_said(pattern: [Symbol], bytes: [u8], count: Int) {
+  require fits(pattern, bytes), 0 <= count <= pattern.size
+  claim begins_with(bytes, pattern[..count])
+
+  if count == pattern.size { return }
+  earlier = bytes[..bytes.size - 1]
+  if fits(pattern, earlier) {
+    beginnings_were_said(pattern, earlier, count)
+  } else {
+    beginnings_were_said(pattern[..pattern.size - 1], earlier, count)
+  }
+}

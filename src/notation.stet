@@ -25,6 +25,7 @@ pub fn write(recording: Recording) -> Text {
           at > 0 and recording.steps[at - 1] is :input(before) and not ends_line(before)
         add_piece(edit text, "stdin", piece, continues_line)
       }
+      :more_input => add_line(edit text, "stdin", "...")
       :cue(cue) => add_line(edit text, "caller", cue_text(cue))
       :output(sink, bytes) => add_bytes(edit text, sink.name, bytes, false)
       :close(stream) => add_line(edit text, "close", stream.name)
@@ -136,6 +137,7 @@ fn Draft.add(edit self, line: [u8]) {
       @helper = system.decode_file_name(parse_bytes(rest))
     }
     "arg" => @arguments.push(parse_argument(rest))
+    "stdin" if rest == "..." => @add_step(:more_input)
     "stdin" => for piece in take parse_pieces(rest) { @add_step(:input(piece)) }
     "stdout" => @add_step(:output(:stdout, parse_bytes(rest)))
     "stderr" => @add_step(:output(:stderr, parse_bytes(rest)))

@@ -20,6 +20,7 @@ pub fn OrderCheck.admit(edit self, step: Step) -> Fault? {
 
   match step {
     :input(_) => if @closed.has(:stdin) { return :closed }
+    :more_input => @closed.add(:stdin)
     :output(sink, _) => if @closed.has(sink) { return :closed }
     :close(stream) => @closed.add(stream)
     :cue(:close(:stdin)) => @closed.add(:stdin)

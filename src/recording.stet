@@ -11,7 +11,25 @@ pub type Sink = Stream where it is not :stdin
 // Part of an argument, or of the caller's input.
 pub type Piece = exact(List<u8>) | mark(Mark)
 
+pub spec fn symbols_of(piece: Piece) -> [Symbol] {
+  match piece {
+    :exact(bytes) => bytes.map(byte => Symbol.exact(byte))
+    :mark(mark) => marks.symbols_of(mark)
+  }
+}
+
+pub fn Piece.symbol_count(self) -> Size {
+  claim result == symbols_of(self).size
+
+  match self {
+    :exact(bytes) => bytes.size
+    :mark(mark) => mark.symbols().size
+  }
+}
+
 pub fn Piece.symbols(self) -> List<Symbol> {
+  claim result == symbols_of(self)
+
   match self {
     :exact(bytes) => bytes.map(byte => Symbol.exact(byte))
     :mark(mark) => mark.symbols()
@@ -25,6 +43,7 @@ pub type Cue = close(Stream) | signal(SignalKind)
 
 pub type Step =
   | input(Piece)
+  | more_input  // The caller had more to say when the helper stopped listening.
   | cue(Cue)
   | output(Sink, List<u8>)
   | close(Stream)  // The helper closes a stream, and keeps running.

@@ -1,0 +1,159 @@
+// Follows one recording as the caller's side of it arrives, and releases each of the helper's steps
+// only when everything that came before it has.
+import ./matcher { Matcher, Symbol, begins_with }
+import ./recording { Cue, Piece, Step }
+
+pub type Track {
+  pub readonly steps: List<Step>,
+  pub readonly passed: Size,  // how many steps are behind us
+  pub readonly input: Matcher,
+  pub readonly input_passed: Size,  // how many of the input's symbols are in those steps
+  cues_heard: List<Cue>,
+  cues_passed: List<Cue>,
+  takes_more_input: Bool,
+}
+  claim @passed <= @steps.size and @input.pattern == input_of(@steps)
+  claim @input_passed == input_of(@steps[..@passed]).size and @input_passed <= @input.matched
+  claim @cues_passed == cues_of(@steps[..@passed])
+  claim every cue: Cue { count_of(@cues_passed, cue) <= count_of(@cues_heard, cue) }
+
+spec fn input_of(steps: [Step]) -> [Symbol] {
+  last = steps.last() else return []
+  earlier = input_of(steps[..steps.size - 1])
+  if last is :input(piece) { earlier + recording.symbols_of(piece) } else { earlier }
+}
+
+spec fn cues_of(steps: [Step]) -> [Cue] {
+  last = steps.last() else return []
+  earlier = cues_of(steps[..steps.size - 1])
+  if last is :cue(cue) { earlier + [cue] } else { earlier }
+}
+
+spec fn count_of(cues: [Cue], cue: Cue) -> Int { cues.count(each => each == cue) }
+
+// Whether the caller has sent all the input that's in `steps`, and done all their cues.
+spec fn Track.has_received(self, steps: [Step]) -> Bool {
+  begins_with(@input.heard, input_of(steps))
+    and every cue: Cue { count_of(cues_of(steps), cue) <= count_of(@cues_heard, cue) }
+}
+
+proof fn input_only_grows(steps: [Step], count: Int) {
+  require 0 <= count <= steps.size
+
+  spec earlier = input_of(steps[..count])
+  claim earlier.size <= input_of(steps).size and input_of(steps)[..earlier.size] == earlier
+
+  if count < steps.size { input_only_grows(steps[..steps.size - 1], count) }
+}
+
+proof fn passed_steps_were_received(track: Track) {
+  claim track.has_received(track.steps[..track.passed])
+
+  input_only_grows(track.steps, track.passed)
+  said = track.input.pattern[..track.input.matched]
+  matcher.beginnings_were_said(said, track.input.heard, track.input_passed)
+  prove said[..track.input_passed] == input_of(track.steps[..track.passed])
+}
+
+pub fn Track.new(take steps: List<Step>) -> Track {
+  claim result.steps == old steps and result.passed == 0
+  claim result.input.heard.is_empty() and result.cues_heard.is_empty()
+
+  var pattern = List<Symbol>()
+  for at, step in steps {
+    invariant pattern == input_of(steps[..at])
+
+    if step is :input(piece) { pattern.append(piece.symbols()) }
+  }
+
+  takes_more_input = steps.has(:more_input)
+  input = Matcher.new(pattern)
+  Track {
+    steps,
+    passed: 0,
+    input,
+    input_passed: 0,
+    cues_heard: [],
+    cues_passed: [],
+    takes_more_input,
+  }
+}
+
+// Whether all the input has come that the helper read, and any more is of no interest.
+pub fn Track.ignores_input(self) -> Bool { @takes_more_input and @input.is_complete() }
+
+// Returns how many of the bytes agree with the recording.
+pub fn Track.hear(edit self, bytes: [u8]) -> Size {
+  claim result <= bytes.size and @steps == old @steps and @passed == old @passed
+  claim (old @input.heard + bytes).starts_with(@input.heard) and @cues_heard == old @cues_heard
+  claim if not @takes_more_input { @input.heard == old @input.heard + bytes[..result] }
+
+  taken = @input.hear(bytes)
+  if @ignores_input() { bytes.size } else { taken }
+}
+
+// Whether the recording has room for this cue. The end of input may always follow all the input,
+// since it's a matter of luck whether the recorder sees it before the helper exits.
+pub fn Track.allows(self, cue: Cue) -> Bool {
+  if cue is :close(:stdin) { return @input.is_complete() }
+  @cues_heard.count(each => each == cue) < @steps.count(step => step == :cue(cue))
+}
+
+pub fn Track.notice(edit self, cue: Cue) {
+  claim @cues_heard == old @cues_heard + [cue]
+  claim @steps == old @steps and @passed == old @passed and @input == old @input
+
+  @cues_heard.push(cue)
+}
+
+// Returns a cue that the caller has given, but that the recording hasn't reached.
+pub fn Track.early_cue(self) -> Cue? { @cues_heard.first_where(cue => @is_ahead_in(cue)) }
+
+fn Track.is_ahead_in(self, cue: Cue) -> Bool {
+  @cues_passed.count(each => each == cue) < @cues_heard.count(each => each == cue)
+}
+
+// Whether only the helper's ending is left.
+pub fn Track.is_finished(self) -> Bool { @passed == @steps.size }
+
+// Passes the next step and returns its position, unless it's waiting for the caller or none is
+// left.
+pub fn Track.advance(edit self) -> Size? {
+  // No step is passed before all that the caller did ahead of it has arrived.
+  claim @has_received(@steps[..@passed]) by { passed_steps_were_received(self) }
+
+  // Steps are passed in order, each once.
+  claim if result is some(at) {
+    at == old @passed and @passed == at + 1
+  } else {
+    @passed == old @passed
+  }
+
+  // Only a step of the caller's that hasn't arrived can hold it up.
+  claim if result is none and @passed < @steps.size {
+    match @steps[@passed] {
+      :input(_) => @input.matched < input_of(@steps[..@passed + 1]).size
+      :cue(cue) => count_of(@cues_heard, cue) < count_of(cues_of(@steps[..@passed + 1]), cue)
+      else => false
+    }
+  }
+
+  claim @steps == old @steps and @input == old @input and @cues_heard == old @cues_heard
+
+  at = @passed
+  match try @steps.get(at) {
+    :input(piece) => {
+      needed = @input_passed + piece.symbol_count()
+      if needed > @input.matched { return none }
+      @input_passed = needed
+    }
+    :cue(cue) => {
+      if not @is_ahead_in(cue) { return none }
+      @cues_passed.push(cue)
+    }
+    :more_input | :output(_, _) | :close(_) => {}
+  }
+
+  @passed += 1
+  at
+}
