@@ -1,0 +1,135 @@
+// A recording that fits the conversation so far.
+import system
+import ./folder { Saved }
+import ./matcher
+import ./notation
+import ./owed { Owed }
+import ./quoting
+import ./recording { Cue, Ending, Piece }
+import ./track { Track }
+
+// How much of a long line a report shows.
+pub const excerpt_bytes = 60
+
+pub type Candidate {
+  pub readonly name: Text,
+  pub readonly track: Track,
+  pub owed: Owed,
+  ending: Ending,
+  has_ended: Bool = false,
+}
+
+// Returns the position of the first argument that doesn't fit, or that only one side has.
+pub fn find_misfit(recorded: [List<Piece>], arguments: [Text]) -> Int? {
+  for at in 0..max(recorded.size, arguments.size) {
+    if at == recorded.size or at == arguments.size { return at }
+    pattern = recorded[at].flat_map(piece => piece.symbols())
+    if matcher.whole_match(pattern, system.raw_name_bytes(arguments[at])) is none { return at }
+  }
+
+  none
+}
+
+pub fn Candidate.new(take saved: Saved) -> Candidate {
+  var candidate = Candidate {
+    name: take saved.name,
+    track: Track.new(take saved.recording.steps),
+    owed: Owed.new(),
+    ending: saved.recording.ending,
+  }
+
+  candidate.collect_replies()
+  candidate
+}
+
+// Returns how many of the bytes agree with the recording.
+pub fn Candidate.hear(edit self, bytes: [u8]) -> Int {
+  taken = @track.hear(bytes)
+  @collect_replies()
+  taken
+}
+
+pub fn Candidate.notice(edit self, cue: Cue) {
+  @track.notice(cue)
+  @collect_replies()
+}
+
+fn Candidate.collect_replies(edit self) {
+  while @track.advance() is some(at) {
+    match @track.steps[at] {
+      :output(sink, bytes) => @owed.add_write(sink, bytes)
+      :close(stream) => @owed.add_close(stream)
+      :input(_) | :more_input | :cue(_) => {}
+    }
+  }
+
+  if @track.is_finished() and not @has_ended {
+    @owed.add_end(@ending)
+    @has_ended = true
+  }
+}
+
+// Returns a cue that the caller gave while this recording was waiting for something else.
+pub fn Candidate.unanswered_cue(self) -> Cue? {
+  if @has_ended { none } else { @track.early_cue() }
+}
+
+// Says what the recording has the caller do next.
+pub fn Candidate.expectation(self) -> Text {
+  rest = @track.steps[@track.passed..]
+  if rest.first() is some(:cue(cue)) { return "caller {notation.cue_text(cue)}" }
+
+  var pieces = List<Piece>(), skipped = @track.input.matched - @track.input_passed
+  for step in rest {
+    :input(piece) = step else break
+    if piece is :exact(bytes) {
+      part = first_line(bytes[skipped..])
+      pieces.push(:exact(copy part))
+      if skipped + part.size < bytes.size or part.ends_with("\n") { break }
+    } else {
+      pieces.push(piece)
+    }
+
+    skipped = 0
+  }
+
+  if pieces.is_empty() { "nothing more" } else { notation.pieces_text(pieces) }
+}
+
+// Says what the recording has the helper do next.
+pub fn Candidate.intention(self) -> Text {
+  match @owed.first() else return "nothing" {
+    :write(sink, bytes) => "{sink.name} {quoting.quote(first_line(bytes))}"
+    :close(stream) => "close {stream.name}"
+    :end(ending) => notation.ending_text(ending)
+  }
+}
+
+// Returns the first line with its newline, or the start of it if it's long.
+pub fn first_line(bytes: [u8]) -> [u8] {
+  start = bytes.first_items(excerpt_bytes)
+  if start.find('\n') is some(at) { start[..at + 1] } else { start }
+}
+
+fn candidate_from(lines: Str) -> Candidate {
+  recording = notation.parse("standin recording 1\nhelper \"h\"\n{lines}\nexit 3")
+  Candidate.new(Saved { name: "h.rec", recording })
+}
+
+test "arguments have to fit one for one" {
+  recorded: List<List<Piece>> = [[:exact("-d".bytes), :mark(:date)], []]
+  expect find_misfit(recorded, ["-d2027-01-06", ""]) is none
+  expect find_misfit(recorded, ["-d2027-01-066", ""]) == 0
+  expect find_misfit(recorded, ["-d2027-01-06"]) == 1
+  expect find_misfit(recorded, ["-d2027-01-06", "", ""]) == 2
+}
+
+test "a candidate says what each side does next" {
+  var candidate = candidate_from(`stdin "on " <date> "\nok\n"` + "\ncaller closes stdin")
+  expect candidate.hear("o") == 1 and candidate.expectation() == `"n " <date> "\n"`
+  expect candidate.hear("n 2027-01-06\n") == 13 and candidate.expectation() == `"ok\n"`
+  expect candidate.hear("ok\n") == 3 and candidate.expectation() == "caller closes stdin"
+  expect candidate.intention() == "nothing"
+  candidate.notice(:close(:stdin))
+  expect candidate.expectation() == "nothing more" and candidate.intention() == "exit 3"
+}
