@@ -6,7 +6,7 @@ import ./recording { Stream }
 pub fn describe(saved: Saved) -> Text {
   recording = saved.recording
   sizes = Stream.all.map(stream => "{stream.name} {byte_count(recording.steps, stream)}")
-  command = notation.command_text(recording.helper, recording.arguments)
+  command = "{recording.helper} {notation.arguments_text(recording.arguments)}"
   "{saved.name}\n  {command}\n  bytes: {sizes.join(", ")}; {notation.ending_text(recording.ending)}\n"
 }
 

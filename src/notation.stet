@@ -74,9 +74,9 @@ pub fn pieces_text(pieces: [Piece]) -> Text {
   pieces.map(piece_text).join(" ")
 }
 
-// Writes a command line on one line, with commas between the arguments.
-pub fn command_text(helper: Str, arguments: [List<Piece>]) -> Text {
-  "{helper} [{arguments.map(argument => pieces_text(argument)).join(", ")}]"
+// Writes the arguments on one line, with commas between them.
+pub fn arguments_text(arguments: [List<Piece>]) -> Text {
+  "[{arguments.map(argument => pieces_text(argument)).join(", ")}]"
 }
 
 pub fn cue_text(cue: Cue) -> Text {

@@ -1,0 +1,117 @@
+// Plays the helper's part from several recordings at once. It drops each one as the caller departs
+// from it, and does only what all of the remaining ones agree on.
+import ./candidate { Candidate }
+import ./failure { Failure }
+import ./folder { Saved }
+import ./owed { Act }
+import ./recording { Cue }
+import ./reports
+
+pub type Player {
+  candidates: List<Candidate>,
+  // The report, once the conversation can't go on. The candidates are then those that got furthest.
+  pub readonly divergence: Text? = none,
+} where not candidates.is_empty()
+
+// Starts with those of the helper's recordings whose arguments fit.
+pub fn Player.new(take saved: List<Saved>, arguments: [Text]) -> Player {
+  if not saved.any(one => fits(one, arguments)) {
+    fail Failure { message: reports.unknown_arguments(saved, arguments) }
+  }
+
+  var candidates = List<Candidate>()
+  for one in take saved {
+    if fits(one, arguments) { candidates.push(Candidate.new(one)) }
+  }
+
+  Player { candidates }
+}
+
+fn fits(saved: Saved, arguments: [Text]) -> Bool {
+  candidate.find_misfit(saved.recording.arguments, arguments) is none
+}
+
+pub fn Player.hear(edit self, bytes: [u8]) {
+  if @divergence is not none { return }
+
+  var taken = List<Int>()
+  for edit one in @candidates { taken.push(one.hear(bytes)) }
+  furthest = taken.max() else panic("there's always a candidate")
+  for at in reverse 0..taken.size {
+    if taken[at] < furthest { @candidates.remove(at) }
+  }
+
+  if furthest < bytes.size {
+    @divergence = reports.wrong_input(@candidates, bytes[furthest..])
+  }
+}
+
+pub fn Player.notice(edit self, cue: Cue) {
+  if @divergence is not none { return }
+
+  if @candidates.any(one => one.track.allows(cue)) {
+    @candidates.retain(one => one.track.allows(cue))
+    for edit one in @candidates { one.notice(cue) }
+  } else {
+    @divergence = reports.wrong_cue(@candidates, cue)
+  }
+}
+
+// Returns the next thing to do. After a divergence, that's only the output that was due before it.
+pub fn Player.next_act(edit self) -> Act? {
+  // A conversation that has diverged never ends as if it had matched.
+  claim if old @divergence is not none { result is none or result is some(:write(_, _)) }
+
+  act = try @agreed_act()
+  if @divergence is not none and act is not :write(_, _) { return none }
+  for edit one in @candidates { one.owed.cross_off(act) }
+  act
+}
+
+fn Player.agreed_act(self) -> Act? {
+  for one in @candidates {
+    if one.owed.first() is some(proposed) and @common_part(proposed) is some(act) { return act }
+  }
+
+  none
+}
+
+fn Player.common_part(self, proposed: Act) -> Act? {
+  var act = copy proposed
+  for one in @candidates { act = try one.owed.common_part(act) }
+  act
+}
+
+// Whether, with nothing agreed left to do, it's held up by something that more from the caller
+// might resolve. If nothing more comes, call `settle`.
+pub fn Player.is_undecided(self) -> Bool {
+  @candidates.any(one => not one.owed.is_empty() or one.unanswered_cue() is not none)
+}
+
+// Takes it that the caller has said all that it will until it gets a reply. That either rules out
+// some recordings, or ends the conversation.
+pub fn Player.settle(edit self) {
+  if @divergence is not none or not @is_undecided() { return }
+
+  if @candidates.filter_map(one => one.unanswered_cue()).first() is some(cue) {
+    if @candidates.all(one => one.unanswered_cue() is not none) {
+      @divergence = reports.wrong_cue(@candidates, cue)
+    } else {
+      @candidates.retain(one => one.unanswered_cue() is none)
+    }
+  } else if @candidates.any(one => one.owed.is_empty()) {
+    @candidates.retain(one => not one.owed.is_empty())
+  } else {
+    @divergence = reports.ambiguity(@candidates)
+  }
+}
+
+// Ends the conversation because the caller has been silent for too long.
+pub fn Player.give_up(edit self, silence: Duration) {
+  if @divergence is none { @divergence = reports.silence(@candidates, silence) }
+}
+
+// Whether more input could change anything.
+pub fn Player.is_listening(self) -> Bool {
+  @divergence is none and not @candidates.all(one => one.track.ignores_input())
+}

@@ -1,0 +1,210 @@
+import ./notation
+import ./recording { Recording, Step }
+
+// Each recording is given as its lines, with semicolons between them. They're named 1, 2 and so on.
+fn player_of(recordings: [Str], arguments: [Text] = []) -> Player {
+  var saved = List<Saved>()
+  for at, lines in recordings {
+    text = "standin recording 1\nhelper \"h\"\n" + lines.replace("; ", "\n")
+    saved.push(Saved { name: "{at + 1}", recording: notation.parse(text) })
+  }
+
+  Player.new(saved, arguments)
+}
+
+// Returns all that's due: output as it is, and anything else in brackets.
+fn Player.said(edit self) -> Text {
+  var text = ""
+  while @next_act() is some(act) {
+    match act {
+      :write(_, bytes) => text.add(bytes.utf8_lossy())
+      :close(stream) => text.add("[close {stream.name}]")
+      :end(ending) => text.add("[{notation.ending_text(ending)}]")
+    }
+  }
+
+  text
+}
+
+fn Player.answer(edit self, input: Str) -> Text {
+  @hear(input)
+  @said()
+}
+
+fn Player.answer_silence(edit self) -> Text {
+  @settle()
+  @said()
+}
+
+const adding = `stdout "> "; stdin "hi\n"; stdout "> "; stdin "add\n"; stdout "3"; exit 0`
+const asking = `stdout "> "; stdin "hi\n"; stdout "> "; stdin "ask\n"; stderr "no"; exit 1`
+
+test "the arguments choose a recording" {
+  recordings = [`arg "a"; stdout "A"; exit 0`, `arg "b" <number>; stdout "B"; exit 2`]
+  var player = player_of(recordings, ["b17"])
+  expect player.said() == "B[exit 2]"
+  expect player_of(recordings, ["a", "b"]) fails Failure {
+    message: """
+      no recording has these arguments
+        received: ["a", "b"]
+        recorded: ["a"] (1, differs at argument 2)
+        recorded: ["b" <number>] (2, differs at argument 1)
+      """,
+    ..,
+  }
+}
+
+test "the input chooses a recording, and what they share is played meanwhile" {
+  var player = player_of([adding, asking])
+  expect player.said() == "> " and player.answer("hi") == "" and player.answer("\n") == "> "
+  expect not player.is_undecided()
+  expect player.answer("ask\n") == "no[exit 1]"
+}
+
+test "a divergence is shown, after the replies that were due before it" {
+  var player = player_of([adding, asking])
+  expect player.answer("hi\nabs\nadd\n") == "> > "
+  expect player.divergence == """
+    the conversation diverged at line 2, column 2 of the input
+      matched:  "hi\\na"
+      received: "bs\\n"
+      expected: "dd\\n" (1)
+      expected: "sk\\n" (2)
+    """
+  expect player.answer("dd\n") == ""
+}
+
+test "too much input, or too little, is a divergence" {
+  var long = player_of([adding]), short = player_of([adding])
+  expect long.answer("hi\nadd\nmore") == "> > 3"
+  expect long.divergence is some(extra) and extra.ends_with("expected: nothing more (1)")
+  short.hear("hi\nadd")
+  short.notice(:close(:stdin))
+  expect short.said() == "> > "
+  expect short.divergence is some(cut) and cut.contains("received: caller closes stdin")
+}
+
+test "a reply is held back while a longer input might be on its way" {
+  recordings = [`stdin "a"; stdout "short"; exit 0`, `stdin "ab"; stdout "long"; exit 0`]
+  var patient = player_of(recordings), silent = player_of(recordings)
+  expect patient.answer("a") == "" and patient.is_undecided()
+  expect patient.answer("b") == "long[exit 0]"
+  expect silent.answer("a") == "" and silent.answer_silence() == "short[exit 0]"
+}
+
+test "recordings that answer the same input differently aren't guessed between" {
+  var player = player_of([`stdin "a"; stdout "x"; exit 0`, `stdin "a"; stdout "y"; exit 0`])
+  expect player.answer("a") == "" and player.answer_silence() == ""
+  expect player.divergence == """
+    the recordings that match disagree at line 1, column 2 of the input
+      matched:  "a"
+      reply:    stdout "x" (1)
+      reply:    stdout "y" (2)
+    """
+
+  var ends = player_of(["exit 0", "exit 1"])
+  expect ends.answer_silence() == "" and ends.divergence is not none
+}
+
+test "recordings agree if only their streams' interleaving differs" {
+  var player = player_of([
+    `stdout "a"; stderr "b"; stdout "c"; close stdout; exit 0`,
+    `stderr "b"; stdout "ac"; exit 0`,
+  ])
+  expect player.said() == "abc[close stdout][exit 0]"
+}
+
+test "a signal has to be in the recording, and in its place" {
+  lines = `stdin "a"; caller sends SIGTERM; stdout "bye"; killed SIGTERM`
+  var right = player_of([lines]), early = player_of([lines]), other = player_of([lines])
+  expect right.answer("a") == ""
+  right.notice(:signal(:term))
+  expect right.said() == "bye[killed SIGTERM]"
+
+  early.notice(:signal(:term))
+  expect early.divergence is none and early.answer_silence() == "" and early.divergence is not none
+  other.notice(:signal(:int))
+  expect other.divergence is some(report) and report.contains("received: caller sends SIGINT")
+}
+
+// A tiny alphabet makes generated recordings overlap.
+table Turn | is_input: Bool | byte: u8 {
+  hear_a   | true           | 'a'
+  hear_b   | true           | 'b'
+  say_x    | false          | 'x'
+  say_y    | false          | 'y'
+}
+
+type Turns = List<Turn> where it.size <= 6
+
+fn input_in(turns: [Turn]) -> List<u8> { turns.filter(t => t.is_input).map(t => t.byte) }
+
+// The model: what a recording allows to be said to this input, or none if the input isn't its own.
+fn allowed(turns: [Turn], input: [u8]) -> Text? {
+  if not input_in(turns).starts_with(input) { return none }
+  var text = "", heard = 0
+  for turn in turns {
+    if not turn.is_input {
+      text.push(turn.byte)
+    } else if heard == input.size {
+      return text
+    } else {
+      heard += 1
+    }
+  }
+
+  text + "[exit 0]"
+}
+
+fn generated_player(recordings: [Turns]) -> Player {
+  saved = recordings.map(turns => {
+    var steps = List<Step>()
+    for turn in turns {
+      step: Step = if turn.is_input {
+        :input(:exact([turn.byte]))
+      } else {
+        :output(:stdout, [turn.byte])
+      }
+
+      recording.add_step(edit steps, step)
+    }
+
+    Saved { name: "r", recording: Recording { helper: "h", steps, ending: :exited(0) } }
+  })
+
+  Player.new(saved, [])
+}
+
+test "all that's said is due in one recording, wherever the caller pauses" (
+  first: Turns,
+  others: [Turns; 2],
+  calls: List<Turn>,
+) {
+  recordings = [first, others[0], others[1]]
+  var player = generated_player(recordings), input = List<u8>(), said = player.said()
+  for call in calls {
+    if call.is_input {
+      input.push(call.byte)
+      said += player.answer([call.byte].utf8_lossy())
+    } else {
+      said += player.answer_silence()
+    }
+
+    if player.divergence is not none { return }
+    expect recordings.any(turns => allowed(turns, input) is some(all) and all.starts_with(said))
+    if said.ends_with("]") { return }
+  }
+}
+
+test "with one recording, each reply comes exactly when it's due" (turns: Turns, calls: Turns) {
+  sent = input_in(each(turns, calls))
+  size = each(1..4)
+  var player = generated_player([turns]), input = List<u8>(), said = player.said()
+  for chunk in sent.chunks(size) {
+    input.extend(chunk)
+    said += player.answer(chunk.utf8_lossy())
+    expected = allowed(turns, input)
+    expect (player.divergence is none) == (expected is not none)
+    if expected is some(all) { expect said == all }
+  }
+}
