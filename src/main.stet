@@ -1,24 +1,76 @@
 import cli
 import io
+import sockets
+import unix
+import ./caller { Caller, relayed_signals }
 import ./failure { Failure }
 import ./folder
 import ./listing
 import ./notation
+import ./player { Player }
+import ./recording { Ending }
+import ./replay
 
 // Records a conversation with a helper command, and impersonates the helper later.
 type Command =
+  // play the helper in COMMAND from FOLDER
+  | replay(folder: cli.File, command: cli.Rest, ReplayOptions)
   | list(folder: cli.File)  // check and summarize the recordings in FOLDER
   | show(file: cli.File)    // check a recording, and print it
 
-Command is cli.Cli
+data ReplayOptions {
+  settle: Pause = 500ms,  // when recordings disagree, how long to wait for more input
+  timeout: Pause?,        // fail if it's the caller's turn for this long
+}
 
-fn run(command: Command) {
+type Pause = Duration where it > 0s, "has to be more than zero"
+
+Command is cli.Cli
+ReplayOptions is cli.Cli
+
+// A helper's command line.
+data Call { program: Text, arguments: List<Text> }
+
+fn Call.from(command: cli.Rest) -> Call {
+  words = command.texts()
+  start = if words.first() == "--" { 1 } else { 0 }
+  if start == words.size or words[start].starts_with("-") {
+    fail cli.invalid("standin", "expected options, then a folder, then the helper's command")
+  }
+
+  Call { program: words[start], arguments: copy words[start + 1..] }
+}
+
+// A helper is known by its file name, so recordings work wherever it was installed.
+fn Call.helper(self) -> Str {
+  (whole, name) = @program.cut_last('/')
+  name else whole
+}
+
+fn run_replay(place: Path, call: Call, options: ReplayOptions) -> Ending {
+  sockets.receive_signals(relayed_signals, signals => {
+    var saved = folder.load(place)
+    saved.retain(one => one.recording.helper == call.helper())
+    if saved.is_empty() {
+      fail Failure { message: "{place} has no recording of {call.helper()}" }
+    }
+
+    var player = Player.new(saved, call.arguments), caller = Caller.new()
+    timing = replay.Timing { settle: options.settle, timeout: options.timeout else forever }
+    replay.play(edit player, edit caller, signals, timing)
+  })
+}
+
+fn run(command: Command) -> Ending {
   match command {
+    :replay(place, words, options) => return run_replay(place.path(), Call.from(words), options)
     :list(place) => for saved in folder.load(place.path()) {
       io.write_stdout(listing.describe(saved))
     }
     :show(file) => io.write_stdout(notation.write(folder.load_file(file.path())))
   }
+
+  :exited(0)
 }
 
 fn report(problem: Failure) -> u8 {
@@ -28,12 +80,21 @@ fn report(problem: Failure) -> u8 {
 
 fn main() -> u8 {
   command = cli.read<Command>("standin") catch e { return cli.report(e) }
-  run(command) catch e {
+  ending = run(command) catch e {
     return match e {
       Failure(problem) => report(problem)
       io.Error(problem) => report(Failure { message: problem.unquoted() })
+      cli.Error(problem) => cli.report(problem)
     }
   }
 
-  0
+  match ending {
+    :exited(code) => code
+    :killed(signal) => {
+      // A core file of the stand-in would be of no use to anyone.
+      _ = ProcessControl.set_resource_limit(:core, 0, 0)
+      Signals.exit_with_signal(signal)
+      signal.exit_code()
+    }
+  }
 }

@@ -4,7 +4,7 @@ import ./candidate { Candidate }
 import ./failure { Failure }
 import ./folder { Saved }
 import ./owed { Act }
-import ./recording { Cue }
+import ./recording { Cue, Sink }
 import ./reports
 
 pub type Player {
@@ -114,4 +114,12 @@ pub fn Player.give_up(edit self, silence: Duration) {
 // Whether more input could change anything.
 pub fn Player.is_listening(self) -> Bool {
   @divergence is none and not @candidates.all(one => one.track.ignores_input())
+}
+
+// Returns the outputs that some recording has the caller close next.
+pub fn Player.awaited_closings(self) -> List<Sink> {
+  @candidates.filter_map(one => match one.track.steps.get(one.track.passed) {
+    some(:cue(:close(stream))) => Sink.of(stream)
+    else => none
+  })
 }

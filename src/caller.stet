@@ -1,0 +1,170 @@
+// This program's own standard streams and signals, which connect it to the program that called it.
+import exec
+import io
+import net { ConnId }
+import sockets { SignalQueue }
+import unix { SignalKind }
+import ./failure { Failure }
+import ./outlet { Outlet }
+import ./recording { Cue, Ending, Sink, Stream }
+import ./waiting { Arrival, Wakeup, Watch }
+
+// The signals that count as part of the conversation.
+pub const relayed_signals: [SignalKind] = [:term, :int, :hup, :quit, :usr1, :usr2, :alrm]
+
+// How long output may go unread, when there's reason to think that nobody will read it.
+pub const short_patience = 2s
+
+// A place that output goes to. With 2>&1, both sinks share one, which keeps their bytes in order.
+type Destination { sinks: List<Sink>, outlet: Outlet, is_open: Bool = true }
+
+pub type Caller {
+  conns: Map<Stream, ConnId>,
+  destinations: List<Destination>,
+  closed: Set<Stream> = Set(),  // A sink that's in here may still have output to deliver.
+  has_input_ended: Bool = false,
+  cues: List<Cue> = [],  // those that haven't been taken yet
+  signals_received: Set<SignalKind> = Set(),
+  pub readonly last_activity: MonotonicTime,
+}
+
+pub fn Caller.new() -> Caller {
+  conns = Map<Stream, ConnId>.of_pairs([
+    (:stdin, standard_stream(:input)),
+    (:stdout, standard_stream(:output)),
+    (:stderr, standard_stream(:error)),
+  ])
+  groups: List<List<Sink>> = if outputs_are_shared() {
+    [[:stdout, :stderr]]
+  } else {
+    [[:stdout], [:stderr]]
+  }
+
+  destinations = groups.map(sinks => Destination { sinks, outlet: Outlet.new(conns[sinks[0]]) })
+  Caller { conns, destinations, last_activity: Clock.monotonic() }
+}
+
+fn standard_stream(which: exec.Stream) -> ConnId {
+  match Exec.standard_stream(which) {
+    :ok(conn) => conn
+    :failed(cause) => fail Failure { message: "can't use standard {which.name}: {cause}" }
+  }
+}
+
+// Without /proc they're taken to be apart, which only affects their order when one is full.
+fn outputs_are_shared() -> Bool {
+  io.is_same_file("/proc/self/fd/1", "/proc/self/fd/2") catch _ { false }
+}
+
+pub fn Caller.is_talking(self) -> Bool { not @has_input_ended and not @closed.has(:stdin) }
+
+// Returns the input that has arrived. Its end is returned once.
+pub fn Caller.read(edit self) -> Arrival {
+  if not @is_talking() { return :nothing }
+
+  arrival = waiting.read_arrived(@conns[:stdin])
+  if arrival is :ended { @has_input_ended = true }
+  if arrival is not :nothing { @last_activity = Clock.monotonic() }
+  arrival
+}
+
+// Writes now if there's room, so that stdout and stderr keep their order, and queues the rest.
+pub fn Caller.send(edit self, sink: Sink, bytes: [u8]) {
+  for edit destination in @destinations {
+    if destination.is_open and destination.sinks.has(sink) { destination.outlet.add(bytes) }
+  }
+
+  @flush()
+}
+
+// Closes a stream, once its output has been delivered.
+pub fn Caller.close(edit self, stream: Stream) {
+  if stream is :stdin and not @closed.has(:stdin) { Net.close(@conns[:stdin]) }
+  @closed.add(stream)
+  @flush()
+}
+
+pub fn Caller.flush(edit self) {
+  for at in 0..@destinations.size {
+    match @destinations[at].outlet.flush() {
+      :idle => {}
+      :progressed => @last_activity = Clock.monotonic()
+      :broken => @hang_up(at)
+    }
+
+    edit destination = @destinations[at]
+    is_done = destination.outlet.backlog() == 0 and destination.sinks.all(sink => @closed.has(sink))
+    if destination.is_open and is_done {
+      for sink in destination.sinks { Net.close(@conns[sink]) }
+      destination.is_open = false
+    }
+  }
+}
+
+// Takes note that the caller has closed its end of a destination.
+fn Caller.hang_up(edit self, at: Int) {
+  edit destination = @destinations[at]
+  if not destination.is_open { return }
+
+  destination.is_open = false
+  for sink in destination.sinks { @cues.push(:close(sink)) }
+}
+
+// Returns the signals and closed outputs that have been noticed since the last call.
+pub fn Caller.take_cues(edit self) -> List<Cue> { replace(edit @cues, []) }
+
+// Says what to wait for: room for queued output, input if `reads`, and the closing of `watched`.
+pub fn Caller.watch(self, reads: Bool, watched: [Sink]) -> Watch {
+  var watch = Watch {}
+  if reads and @is_talking() { watch.readable.push(@conns[:stdin]) }
+  for destination in @destinations {
+    if destination.outlet.backlog() > 0 {
+      watch.writable.push(destination.outlet.conn)
+    } else if destination.is_open and watched.any(sink => destination.sinks.has(sink)) {
+      watch.closable.push((destination.sinks[0], destination.outlet.conn))
+    }
+  }
+
+  watch
+}
+
+pub fn Caller.wake(edit self, wakeup: Wakeup) {
+  if wakeup.signal is some(signal) {
+    @cues.push(:signal(signal))
+    @signals_received.add(signal)
+    @last_activity = Clock.monotonic()
+  }
+
+  for at in 0..@destinations.size {
+    if wakeup.closed.has(@destinations[at].sinks[0]) { @hang_up(at) }
+  }
+
+  @flush()
+}
+
+// How long to wait for the last output to be read. A caller that stops a helper by a signal needn't
+// read what's left, and may be waiting for the exit.
+pub fn Caller.patience(self, ending: Ending) -> Duration {
+  was_stopped = @signals_received.any(signal => {
+    signal is :term | :int | :hup | :quit or ending == :killed(signal)
+  })
+
+  if was_stopped { short_patience } else { forever }
+}
+
+// Delivers the queued output. Returns early if there's a cue to take, or if none of it is read for
+// `patience`.
+pub fn Caller.deliver(edit self, signals: SignalQueue, patience: Duration) {
+  @last_activity = Clock.monotonic()
+  while @cues.is_empty() and @destinations.any(destination => destination.outlet.backlog() > 0) {
+    // A caller that's stuck writing to us would never get around to reading.
+    @close(:stdin)
+
+    left = patience - (Clock.monotonic() - @last_activity)
+    if left <= 0s { return }
+    watch = @watch(false, [])
+    if not watch.writable.is_empty() {
+      @wake(waiting.wait(Watch { ..watch, limit: left }, signals))
+    }
+  }
+}
