@@ -1,5 +1,6 @@
 // This program's own standard streams and signals, which connect it to the program that called it.
 import exec
+import file_details
 import io
 import net { ConnId }
 import sockets { SignalQueue }
@@ -21,6 +22,8 @@ type Destination { sinks: List<Sink>, outlet: Outlet, is_open: Bool = true }
 pub type Caller {
   conns: Map<Stream, ConnId>,
   destinations: List<Destination>,
+  // The sinks whose closing shows without a write. On a socket, it looks like the end of input.
+  pub readonly pipes: List<Sink>,
   closed: Set<Stream> = Set(),  // A sink that's in here may still have output to deliver.
   has_input_ended: Bool = false,
   cues: List<Cue> = [],  // those that haven't been taken yet
@@ -41,7 +44,7 @@ pub fn Caller.new() -> Caller {
   }
 
   destinations = groups.map(sinks => Destination { sinks, outlet: Outlet.new(conns[sinks[0]]) })
-  Caller { conns, destinations, last_activity: Clock.monotonic() }
+  Caller { conns, destinations, pipes: piped_sinks(), last_activity: Clock.monotonic() }
 }
 
 fn standard_stream(which: exec.Stream) -> ConnId {
@@ -56,6 +59,18 @@ fn outputs_are_shared() -> Bool {
   io.is_same_file("/proc/self/fd/1", "/proc/self/fd/2") catch _ { false }
 }
 
+fn piped_sinks() -> List<Sink> {
+  var sinks = List<Sink>()
+  if is_pipe("/proc/self/fd/1") { sinks.push(:stdout) }
+  if is_pipe("/proc/self/fd/2") { sinks.push(:stderr) }
+  sinks
+}
+
+// Without /proc the answer is no, and a closing is noticed at the next write.
+fn is_pipe(path: Path) -> Bool {
+  (file_details.metadata(path, true)?.kind == :pipe) catch _ { false }
+}
+
 pub fn Caller.is_talking(self) -> Bool { not @has_input_ended and not @closed.has(:stdin) }
 
 // Returns the input that has arrived. Its end is returned once.
@@ -66,6 +81,12 @@ pub fn Caller.read(edit self) -> Arrival {
   if arrival is :ended { @has_input_ended = true }
   if arrival is not :nothing { @last_activity = Clock.monotonic() }
   arrival
+}
+
+pub fn Caller.has_room(self, sink: Sink) -> Bool {
+  not @destinations.any(
+    destination => destination.sinks.has(sink) and destination.outlet.backlog() > 0
+  )
 }
 
 // Writes now if there's room, so that stdout and stderr keep their order, and queues the rest.
@@ -109,6 +130,8 @@ fn Caller.hang_up(edit self, at: Int) {
   destination.is_open = false
   for sink in destination.sinks { @cues.push(:close(sink)) }
 }
+
+pub fn Caller.has_cues(self) -> Bool { not @cues.is_empty() }
 
 // Returns the signals and closed outputs that have been noticed since the last call.
 pub fn Caller.take_cues(edit self) -> List<Cue> { replace(edit @cues, []) }

@@ -1,22 +1,35 @@
 import cli
 import io
 import sockets
+import system
 import unix
 import ./caller { Caller, relayed_signals }
 import ./failure { Failure }
 import ./folder
+import ./helper { Helper }
 import ./listing
 import ./notation
 import ./player { Player }
-import ./recording { Ending }
+import ./recording { Ending, Piece, Recording }
+import ./relay
 import ./replay
 
 // Records a conversation with a helper command, and impersonates the helper later.
 type Command =
+  // run COMMAND, and save the conversation in FOLDER
+  | record(folder: cli.File, command: cli.Rest, RecordOptions)
   // play the helper in COMMAND from FOLDER
   | replay(folder: cli.File, command: cli.Rest, ReplayOptions)
   | list(folder: cli.File)  // check and summarize the recordings in FOLDER
   | show(file: cli.File)    // check a recording, and print it
+
+data RecordOptions {
+  name: Name?,  // save it as NAME.rec, replacing any such recording
+}
+
+type Name = Text
+  where not it.is_empty() and not it.starts_with(".") and not it.has('/'),
+    "has to be a file name that doesn't start with a dot"
 
 data ReplayOptions {
   settle: Pause = 500ms,  // when recordings disagree, how long to wait for more input
@@ -26,6 +39,7 @@ data ReplayOptions {
 type Pause = Duration where it > 0s, "has to be more than zero"
 
 Command is cli.Cli
+RecordOptions is cli.Cli { name as "--name NAME" }
 ReplayOptions is cli.Cli
 
 // A helper's command line.
@@ -47,6 +61,17 @@ fn Call.helper(self) -> Str {
   name else whole
 }
 
+fn run_record(place: Path, call: Call, options: RecordOptions) -> Ending {
+  io.make_folders(place)
+  sockets.receive_signals(relayed_signals, signals => {
+    var caller = Caller.new()
+    (steps, ending) = relay.run(Helper.start(call.program, call.arguments), edit caller, signals)
+    arguments = call.arguments.map(word => recording.exact_pieces(system.raw_name_bytes(word)))
+    folder.save(place, options.name, Recording { helper: call.helper(), arguments, steps, ending })
+    ending
+  })
+}
+
 fn run_replay(place: Path, call: Call, options: ReplayOptions) -> Ending {
   sockets.receive_signals(relayed_signals, signals => {
     var saved = folder.load(place)
@@ -63,6 +88,7 @@ fn run_replay(place: Path, call: Call, options: ReplayOptions) -> Ending {
 
 fn run(command: Command) -> Ending {
   match command {
+    :record(place, words, options) => return run_record(place.path(), Call.from(words), options)
     :replay(place, words, options) => return run_replay(place.path(), Call.from(words), options)
     :list(place) => for saved in folder.load(place.path()) {
       io.write_stdout(listing.describe(saved))

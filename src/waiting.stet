@@ -1,5 +1,6 @@
 // The one place where recording and replay wait. Nothing else blocks, so no stream can hold up
 // another.
+import exec
 import net { ConnId }
 import sockets { SignalQueue }
 import tasks
@@ -26,6 +27,7 @@ pub data Watch {
   writable: List<ConnId> = [],
   // Streams that we have nothing to write to, but whose reader may close them.
   closable: List<(Stream, ConnId)> = [],
+  child: exec.ChildId? = none,  // one that may exit
   limit: Duration = forever,
 }
 
@@ -33,8 +35,9 @@ pub data Wakeup { signal: SignalKind?, closed: List<Stream> }
 
 // Waits for a signal, for anything in the watch, or for its time limit.
 pub fn wait(watch: Watch, signals: SignalQueue) -> Wakeup {
-  (_, closed, signal) = tasks.race(
+  (_, _, closed, signal) = tasks.race(
     () => tasks.limit_waits(watch.limit, () => wait_for_streams(watch)),
+    () => wait_for_exit(watch.child),
     () => wait_for_closing(watch.closable),
     () => signals.next(),
   )
@@ -47,6 +50,10 @@ fn wait_for_streams(watch: Watch) {
   } else {
     _ = Net.wait_for_any(watch.readable, watch.writable)
   }
+}
+
+fn wait_for_exit(child: exec.ChildId?) {
+  if child is some(id) { _ = Exec.wait_without_reaping(id) } else { _ = tasks.sleep(forever) }
 }
 
 fn wait_for_closing(streams: [(Stream, ConnId)]) -> List<Stream> {

@@ -1,4 +1,5 @@
 """What the scripts share: running the built program as a caller would."""
+import glob
 import os
 import select
 import subprocess
@@ -27,6 +28,12 @@ class Case(unittest.TestCase):
         os.makedirs("tapes", exist_ok=True)
         with open(f"tapes/{name}.rec", "w") as file:
             file.write("\n".join(["standin recording 1", 'helper "h"', *lines]))
+
+    def recorded_steps(self):
+        """Returns the lines after the header of the only recording."""
+        [path] = glob.glob("tapes/*.rec")
+        with open(path) as file:
+            return file.read().split("\n\n", 1)[1].splitlines()
 
     def start(self, *args, **options):
         options = {"stdin": PIPE, "stdout": PIPE, "stderr": PIPE, "bufsize": 0, **options}
@@ -70,3 +77,9 @@ class Case(unittest.TestCase):
 
 def is_readable(stream, seconds):
     return bool(select.select([stream], [], [], seconds)[0])
+
+
+def both_modes(script, *options):
+    """Returns the arguments that record a shell script, and then those that replay it."""
+    command = ["tapes", "sh", "-c", script]
+    return [["record", *options, *command], ["replay", *command]]

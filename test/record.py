@@ -1,0 +1,118 @@
+#!/usr/bin/env python3
+"""Records real helpers over pipes. Most tests hold the same conversation again with the replay."""
+import glob
+import os
+import signal
+import socket
+import time
+import unittest
+
+from harness import DIVERGED, Case, both_modes
+
+
+class Record(Case):
+    def test_a_dialogue(self):
+        script = 'printf "> "; read a; echo "got $a"; read b; echo oops >&2; exit 3'
+        for args in both_modes(script):
+            process = self.start(*args)
+            self.expect(process.stdout, b"> ")
+            process.stdin.write(b"one\n")
+            self.expect(process.stdout, b"got one\n")
+            self.expect_quiet(process.stderr)
+            process.stdin.close()
+            self.expect(process.stderr, b"oops\n")
+            self.expect_exit(process, 3)
+        self.assertEqual(self.recorded_steps(), [
+            'stdout "> "', r'stdin  "one\n"', r'stdout "got one\n"', "caller closes stdin",
+            r'stderr "oops\n"', "exit 3"])
+
+    def test_replay_skips_idle_time_and_does_not_run_the_helper(self):
+        record, replay = both_modes("touch ran; sleep 3; echo done")
+        self.assertEqual(self.call(*record), (0, b"done\n", b""))
+        os.remove("ran")
+        started = time.monotonic()
+        self.assertEqual(self.call(*replay), (0, b"done\n", b""))
+        self.assertLess(time.monotonic() - started, 2.5)
+        self.assertFalse(os.path.exists("ran"))
+
+    def test_any_bytes_in_arguments_and_streams(self):
+        words, data = [b"", b"--help", b"--", b'\xff "\n'], bytes(range(256))
+        for args in both_modes('printf "%s|" "$0" "$@"; cat'):
+            self.assertEqual(self.call(*args, *words, input=data),
+                             (0, b"|".join(words) + b"|" + data, b""))
+
+    def test_a_fatal_signal(self):
+        for name in ["SEGV", "KILL", "PIPE"]:
+            for args in both_modes(f"ulimit -c 0; echo x; kill -{name} $$"):
+                self.assertEqual(self.call(*args), (-signal.Signals["SIG" + name], b"x\n", b""))
+
+    def test_a_signal_from_the_caller(self):
+        for args in both_modes('trap "echo bye; exit 4" TERM; echo up; while :; do sleep 0.05; done'):
+            process = self.start(*args)
+            self.expect(process.stdout, b"up\n")
+            self.expect_quiet(process.stdout)
+            process.terminate()
+            self.expect(process.stdout, b"bye\n")
+            self.expect_exit(process, 4)
+
+    def test_the_helper_closes_its_streams(self):
+        script = 'trap "exit 0" USR1; exec >&-; read a; exec <&- 2>&-; while :; do sleep 0.05; done'
+        for args in both_modes(script):
+            process = self.start(*args)
+            self.expect_end(process.stdout)
+            process.stdin.write(b"a\n")
+            self.expect_end(process.stderr)
+            time.sleep(0.5)
+            self.assertRaises(BrokenPipeError, process.stdin.write, b"b\n")
+            process.send_signal(signal.SIGUSR1)
+            self.expect_exit(process, 0)
+
+    def test_the_caller_closes_the_output(self):
+        for args in both_modes("echo a; sleep 1; echo b"):
+            process = self.start(*args)
+            self.expect(process.stdout, b"a\n")
+            process.stdout.close()
+            self.expect_exit(process, -signal.SIGPIPE)
+
+    def test_a_socket_as_both_input_and_output(self):
+        for args in both_modes("cat; sleep 0.1; echo end"):
+            ours, theirs = socket.socketpair()
+            with ours, theirs:
+                process = self.start(*args, stdin=theirs, stdout=theirs)
+                ours.sendall(b"a")
+                ours.shutdown(socket.SHUT_WR)
+                self.expect(ours, b"aend\n")
+                self.expect_exit(process, 0)
+
+    def test_a_killed_recorder_leaves_the_old_recording(self):
+        record, _ = both_modes("cat", "--name", "cat")
+        self.call(*record, input=b"old")
+        before = self.recorded_steps()
+        process = self.start(*record)
+        process.stdin.write(b"new")
+        self.expect(process.stdout, b"new")
+        process.kill()
+        self.expect_exit(process, -signal.SIGKILL)
+        self.assertEqual((os.listdir("tapes"), self.recorded_steps()), (["cat.rec"], before))
+
+    def test_many_at_once_share_a_folder(self):
+        for args in both_modes('read a; echo "<$a>"'):
+            processes = [self.start(*args) for _ in range(16)]
+            for number, process in enumerate(processes):
+                process.stdin.write(b"%d\n" % (number % 8))
+            for number, process in enumerate(processes):
+                self.expect(process.stdout, b"<%d>\n" % (number % 8))
+                self.expect_exit(process, 0)
+        self.assertEqual(len(glob.glob("tapes/*")), 8)
+
+    def test_failures_of_its_own(self):
+        self.assertEqual(self.call("record", "tapes", "./missing")[0], 127)
+        self.assertEqual(self.call("record", "tapes", "/dev/null")[0], 126)
+        self.assertEqual(self.call("record", "tapes")[0], 2)
+        self.assertEqual(os.listdir("tapes"), [])
+        status, _, errors = self.call("record", "tapes", "rmdir", "tapes")
+        self.assertEqual(status, DIVERGED)
+        self.assertIn(b"no such file or folder", errors)
+
+
+unittest.main()
