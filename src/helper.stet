@@ -5,29 +5,49 @@ import unix { SignalKind }
 import ./failure { Failure }
 import ./outlet { Outlet }
 import ./recording { Ending, Sink, Stream }
-import ./waiting { Arrival, Watch, chunk_bytes }
+import ./waiting { Arrival, Watch }
 
 pub type Helper {
   child: exec.Child,
   input: Outlet,
+  terminal: ConnId?,  // If it has one, that's both its input and its stdout.
+  next_eof_key: MonotonicTime? = none,
   input_state: InputState = :open,
-  outputs: Map<Sink, ConnId>,                    // those that are still open
+  outputs: Map<Sink, ConnId>,  // those that are still open
+  has_merged_errors: Bool,
   pub readonly has_refused_input: Bool = false,  // whether some input could never be delivered
 }
 
 // It's `ending` while queued input is still ahead of the end.
 type InputState = open | ending | closed
 
-pub fn Helper.start(program: Str, arguments: [Text]) -> Helper {
+// A terminal's input never ends. Its Ctrl-D ends just one read, and is lost if the helper changes
+// modes, so it's pressed again this often.
+const eof_key_interval = 250ms
+
+pub fn piped() -> exec.Start {
   // In our process group it can still prompt on the terminal, as it could without us.
-  options = exec.Start {
+  exec.Start {
     input: :pipe,
     output: :pipe,
     error: :pipe,
     group: :inherit,
     passes_inherited_fds: true,
   }
+}
 
+pub fn on_new_terminal() -> exec.Start {
+  exec.Start {
+    input: :terminal,
+    output: :terminal,
+    error: :terminal,
+    rows: 24,
+    columns: 80,
+    passes_inherited_fds: true,
+  }
+}
+
+pub fn Helper.start(program: Str, arguments: [Text], options: exec.Start) -> Helper {
   // The exit codes are a shell's.
   child = match exec.start(exec.any_program(program, arguments), options) {
     :started(started) => started
@@ -40,9 +60,19 @@ pub fn Helper.start(program: Str, arguments: [Text]) -> Helper {
 
   input = Exec.stream(child, :input) else panic("its input is ours to write")
   var outputs = Map<Sink, ConnId>()
-  outputs[:stdout] = Exec.stream(child, :output) else panic("its output is a pipe")
-  outputs[:stderr] = Exec.stream(child, :error) else panic("its errors are a pipe")
-  Helper { child, input: Outlet.new(input), outputs }
+  terminal: ConnId? = if options.input is :terminal { input } else { none }
+  outputs[:stdout] = terminal else Exec.stream(child, :output) else panic("its output is a pipe")
+  if options.error is :pipe {
+    outputs[:stderr] = Exec.stream(child, :error) else panic("its errors are a pipe")
+  }
+
+  Helper {
+    child,
+    input: Outlet.new(input),
+    terminal,
+    outputs,
+    has_merged_errors: options.error is :terminal,
+  }
 }
 
 // Input is taken from the caller only as fast as the helper takes it from us.
@@ -56,13 +86,29 @@ pub fn Helper.end_input(edit self) { @input_state = :ending }
 pub fn Helper.flush(edit self) -> Bool {
   if @input_state is :closed { return true }
 
+  if @input_state is :ending and @terminal is some(terminal) { @press_eof_key(terminal) }
   if @input.flush() is :broken {
     @has_refused_input = true
     return false
   }
 
-  if @input_state is :ending and @input.backlog() == 0 { @close(:stdin) }
+  if @input_state is :ending and @input.backlog() == 0 and @terminal is none { @close(:stdin) }
   true
+}
+
+fn Helper.press_eof_key(edit self, terminal: ConnId) {
+  now = Clock.monotonic()
+  if @next_eof_key is some(due) and now < due { return }
+
+  @next_eof_key = now + eof_key_interval
+  if @input.backlog() == 0 and Exec.modes(terminal) is :ok(modes) and modes.character(:eof) != 0 {
+    @input.add([modes.character(:eof)])
+  }
+}
+
+// Returns the streams that have closed if this one has.
+pub fn Helper.closed_with(self, stream: Stream) -> List<Stream> {
+  if stream is :stdout and @has_merged_errors { [:stdout, :stderr] } else { [stream] }
 }
 
 // Returns the output that has arrived. Its end is returned once.
@@ -72,14 +118,25 @@ pub fn Helper.read(edit self, sink: Sink) -> Arrival {
   arrival
 }
 
-// Closes our end of one of its streams.
+// Passes on that the caller has stopped reading. A terminal can only be hung up altogether.
+pub fn Helper.hang_up(edit self, stream: Stream) {
+  @close(stream)
+  if stream is :stdout and @terminal is some(terminal) {
+    @close(:stdin)
+    Net.close(terminal)
+  }
+}
+
+// Stops using one of its streams. A terminal stays open, since closing that would kill the helper.
 pub fn Helper.close(edit self, stream: Stream) {
   if Sink.of(stream) is some(sink) {
-    if @outputs.swap_remove(sink) is some(conn) { Net.close(conn) }
+    if @outputs.swap_remove(sink) is some(conn) and (sink is :stderr or @terminal is none) {
+      Net.close(conn)
+    }
   } else if @input_state is not :closed {
     if @input.backlog() > 0 { @has_refused_input = true }
     @input_state = :closed
-    Net.close(@input.conn)
+    if @terminal is none { Net.close(@input.conn) }
   }
 }
 
@@ -96,9 +153,10 @@ pub fn Helper.add_to(self, edit watch: Watch, sinks: [Sink]) {
 
   if @input_state is :closed { return }
 
+  if @next_eof_key is some(due) { watch.limit = min(watch.limit, due - Clock.monotonic()) }
   if @input.backlog() > 0 {
     watch.writable.push(@input.conn)
-  } else {
+  } else if @terminal is none {
     watch.closable.push((:stdin, @input.conn))
   }
 }

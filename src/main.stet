@@ -10,7 +10,7 @@ import ./helper { Helper }
 import ./listing
 import ./notation
 import ./player { Player }
-import ./recording { Ending, Piece, Recording }
+import ./recording { Ending, Link, Recording }
 import ./relay
 import ./replay
 
@@ -24,6 +24,7 @@ type Command =
   | show(file: cli.File)    // check a recording, and print it
 
 data RecordOptions {
+  pty: Bool,    // give the helper a pseudo-terminal
   name: Name?,  // save it as NAME.rec, replacing any such recording
 }
 
@@ -65,9 +66,23 @@ fn run_record(place: Path, call: Call, options: RecordOptions) -> Ending {
   io.make_folders(place)
   sockets.receive_signals(relayed_signals, signals => {
     var caller = Caller.new()
-    (steps, ending) = relay.run(Helper.start(call.program, call.arguments), edit caller, signals)
+    link: Link = if options.pty { :pty } else { :pipes }
+    start = match link {
+      :pipes => helper.piped()
+      :pty => helper.on_new_terminal()
+    }
+
+    (steps, ending) =
+      relay.run(Helper.start(call.program, call.arguments, start), edit caller, signals)
     arguments = call.arguments.map(word => recording.exact_pieces(system.raw_name_bytes(word)))
-    folder.save(place, options.name, Recording { helper: call.helper(), arguments, steps, ending })
+    folder.save(place, options.name, Recording {
+      helper: call.helper(),
+      arguments,
+      link,
+      steps,
+      ending,
+    })
+
     ending
   })
 }

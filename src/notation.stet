@@ -4,7 +4,7 @@ import unix
 import ./marks { Mark }
 import ./order { OrderCheck }
 import ./quoting { quote }
-import ./recording { Cue, Ending, Piece, Recording, Sink, Step, Stream, add_step }
+import ./recording { Cue, Ending, Link, Piece, Recording, Sink, Step, Stream, add_step }
 
 const first_line = "standin recording 1"
 
@@ -16,6 +16,7 @@ pub fn write(recording: Recording) -> Text {
   var text = "{first_line}\n"
   add_line(edit text, "helper", quote(system.raw_name_bytes(recording.helper)))
   for argument in recording.arguments { add_line(edit text, "arg", pieces_text(argument)) }
+  if recording.link is not :pipes { add_line(edit text, "via", recording.link.name) }
   text.add("\n")
 
   for at, step in recording.steps {
@@ -98,6 +99,7 @@ type Draft {
   has_first_line: Bool = false,
   helper: Text? = none,
   arguments: List<List<Piece>> = [],
+  link: Link = :pipes,
   steps: List<Step> = [],
   ending: Ending? = none,
   order: OrderCheck = OrderCheck {},
@@ -115,7 +117,13 @@ pub fn parse(file: [u8]) -> Recording {
   helper = draft.helper else fail SyntaxError { line_number, problem: "no helper is named" }
   ending = draft.ending
     else fail SyntaxError { line_number, problem: "it doesn't end with `exit` or `killed`" }
-  Recording { helper, arguments: take draft.arguments, steps: take draft.steps, ending }
+  Recording {
+    helper,
+    arguments: take draft.arguments,
+    link: draft.link,
+    steps: take draft.steps,
+    ending,
+  }
 }
 
 fn check(holds: Bool, problem: Str) {
@@ -137,6 +145,7 @@ fn Draft.add(edit self, line: [u8]) {
       @helper = system.decode_file_name(parse_bytes(rest))
     }
     "arg" => @arguments.push(parse_argument(rest))
+    "via" => @link = Link.from_name(rest) else fail Problem { text: "unknown kind of connection" }
     "stdin" if rest == "..." => @add_step(:more_input)
     "stdin" => for piece in take parse_pieces(rest) { @add_step(:input(piece)) }
     "stdout" => @add_step(:output(:stdout, parse_bytes(rest)))

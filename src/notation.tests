@@ -38,13 +38,13 @@ test "comments, indentation and CR LF are ignored" {
   expect parse("# A note.\n" + sample.replace("\n", "\r\n  ")) == parse(sample)
 }
 
-test "any conversation reads back" (steps: List<Step>, ending: Ending) {
+test "any conversation reads back" (steps: List<Step>, link: Link, ending: Ending) {
   var joined = List<Step>(), order = OrderCheck {}
   for step in steps + [:input(:exact("\n".bytes))] {
     if order.admit(step) is none { add_step(edit joined, step) }
   }
 
-  original = Recording { helper: "h", steps: joined, ending }
+  original = Recording { helper: "h", link, steps: joined, ending }
   expect parse(write(original)) == original
 }
 

@@ -50,9 +50,14 @@ pub type Step =
 
 pub type Ending = exited(u8) | killed(SignalKind)
 
+// How the helper was connected. With `pty` it had a pseudo-terminal, but the caller used plain
+// streams.
+pub type Link = pipes | pty
+
 pub data Recording {
   helper: Text,  // The helper's file name, without its folder.
   arguments: List<List<Piece>> = [],
+  link: Link = :pipes,
   steps: List<Step> = [],
   ending: Ending,
 }

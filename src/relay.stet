@@ -60,7 +60,7 @@ fn Relay.pass_cues(edit self, edit caller: Caller) {
     @note(:cue(cue))
     match cue {
       :signal(signal) => @helper.signal(signal)
-      :close(stream) => @helper.close(stream)
+      :close(stream) => @helper.hang_up(stream)
     }
   }
 }
@@ -115,7 +115,9 @@ fn Relay.flush_input(edit self) {
 
 fn Relay.notice_closing(edit self, stream: Stream) {
   @helper.close(stream)
-  @closings.push_back((stream, Clock.monotonic() + closing_delay))
+  for closed in @helper.closed_with(stream) {
+    @closings.push_back((closed, Clock.monotonic() + closing_delay))
+  }
 }
 
 fn Relay.pass_closings(edit self, edit caller: Caller) {
@@ -167,7 +169,7 @@ fn Relay.wait(
   var watch = caller.watch(@helper.has_room(), caller.pipes)
   @helper.add_to(edit watch, sinks.filter(sink => caller.has_room(sink)))
   watch.child = child
-  if until is some(time) { watch.limit = time - Clock.monotonic() }
+  if until is some(time) { watch.limit = min(watch.limit, time - Clock.monotonic()) }
 
   wakeup = waiting.wait(watch, signals)
   if wakeup.closed.has(:stdin) { @notice_closing(:stdin) }
