@@ -6,12 +6,13 @@ import net { ConnId }
 import sockets { SignalQueue }
 import unix { SignalKind }
 import ./failure { Failure }
+import ./keyboard
 import ./outlet { Outlet }
 import ./recording { Cue, Ending, Sink, Stream }
 import ./waiting { Arrival, Wakeup, Watch }
 
-// The signals that count as part of the conversation.
-pub const relayed_signals: [SignalKind] = [:term, :int, :hup, :quit, :usr1, :usr2, :alrm]
+// All of these but :winch count as part of the conversation.
+pub const caught_signals: [SignalKind] = [:term, :int, :hup, :quit, :usr1, :usr2, :alrm, :winch]
 
 // How long output may go unread, when there's reason to think that nobody will read it.
 pub const short_patience = 2s
@@ -26,6 +27,9 @@ pub type Caller {
   pub readonly pipes: List<Sink>,
   closed: Set<Stream> = Set(),  // A sink that's in here may still have output to deliver.
   has_input_ended: Bool = false,
+  pub readonly is_raw: Bool = false,  // whether we've taken over its terminal
+  typed_ahead: List<u8> = [],
+  was_resized: Bool = false,
   cues: List<Cue> = [],  // those that haven't been taken yet
   signals_received: Set<SignalKind> = Set(),
   pub readonly last_activity: MonotonicTime,
@@ -71,11 +75,35 @@ fn is_pipe(path: Path) -> Bool {
   (file_details.metadata(path, true)?.kind == :pipe) catch _ { false }
 }
 
+// Takes over the caller's terminal, and returns the modes that it had.
+pub fn Caller.make_raw(edit self) -> exec.TerminalModes {
+  (modes, keys) = keyboard.take_over(@conns[:stdin])
+  @typed_ahead = keys
+  @is_raw = true
+  modes
+}
+
+pub fn Caller.restore_terminal(edit self) {
+  if replace(edit @is_raw, false) { keyboard.give_back() }
+}
+
+// Returns the rows and columns of its terminal.
+pub fn Caller.window_size(self) -> (Int, Int)? {
+  :ok(rows, columns) = Exec.window_size(@conns[:stdin]) else return none
+  (rows, columns)
+}
+
+pub fn Caller.take_resize(edit self) -> Bool { replace(edit @was_resized, false) }
+
+pub fn Caller.has_merged_outputs(self) -> Bool { @destinations.size == 1 }
+
 pub fn Caller.is_talking(self) -> Bool { not @has_input_ended and not @closed.has(:stdin) }
 
 // Returns the input that has arrived. Its end is returned once.
 pub fn Caller.read(edit self) -> Arrival {
   if not @is_talking() { return :nothing }
+
+  if not @typed_ahead.is_empty() { return :bytes(replace(edit @typed_ahead, [])) }
 
   arrival = waiting.read_arrived(@conns[:stdin])
   if arrival is :ended { @has_input_ended = true }
@@ -100,7 +128,8 @@ pub fn Caller.send(edit self, sink: Sink, bytes: [u8]) {
 
 // Closes a stream, once its output has been delivered.
 pub fn Caller.close(edit self, stream: Stream) {
-  if stream is :stdin and not @closed.has(:stdin) { Net.close(@conns[:stdin]) }
+  // A terminal has to stay raw until its output is written, so its input is closed with that.
+  if stream is :stdin and not @is_raw { Net.close(@conns[:stdin]) }
   @closed.add(stream)
   @flush()
 }
@@ -113,13 +142,21 @@ pub fn Caller.flush(edit self) {
       :broken => @hang_up(at)
     }
 
-    edit destination = @destinations[at]
+    destination = @destinations[at]
     is_done = destination.outlet.backlog() == 0 and destination.sinks.all(sink => @closed.has(sink))
-    if destination.is_open and is_done {
-      for sink in destination.sinks { Net.close(@conns[sink]) }
-      destination.is_open = false
-    }
+    if destination.is_open and is_done { @shut(at) }
   }
+}
+
+fn Caller.shut(edit self, at: Int) {
+  if @is_raw and @destinations[at].sinks.has(:stdout) {
+    @restore_terminal()
+    @closed.add(:stdin)
+    Net.close(@conns[:stdin])
+  }
+
+  for sink in @destinations[at].sinks { Net.close(@conns[sink]) }
+  @destinations[at].is_open = false
 }
 
 // Takes note that the caller has closed its end of a destination.
@@ -152,7 +189,9 @@ pub fn Caller.watch(self, reads: Bool, watched: [Sink]) -> Watch {
 }
 
 pub fn Caller.wake(edit self, wakeup: Wakeup) {
-  if wakeup.signal is some(signal) {
+  if wakeup.signal is some(:winch) {
+    @was_resized = true
+  } else if wakeup.signal is some(signal) {
     @cues.push(:signal(signal))
     @signals_received.add(signal)
     @last_activity = Clock.monotonic()
@@ -181,11 +220,11 @@ pub fn Caller.deliver(edit self, signals: SignalQueue, patience: Duration) {
   @last_activity = Clock.monotonic()
   while @cues.is_empty() and @destinations.any(destination => destination.outlet.backlog() > 0) {
     // A caller that's stuck writing to us would never get around to reading.
-    @close(:stdin)
+    if @is_raw { _ = @read() } else { @close(:stdin) }
 
     left = patience - (Clock.monotonic() - @last_activity)
     if left <= 0s { return }
-    watch = @watch(false, [])
+    watch = @watch(@is_raw, [])
     if not watch.writable.is_empty() {
       @wake(waiting.wait(Watch { ..watch, limit: left }, signals))
     }

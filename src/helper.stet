@@ -47,6 +47,22 @@ pub fn on_new_terminal() -> exec.Start {
   }
 }
 
+// A terminal like the caller's. Errors that the caller keeps apart from that stay apart.
+pub fn on_copy_of_terminal(
+  modes: exec.TerminalModes,
+  size: (Int, Int)?,
+  has_errors: Bool,
+) -> exec.Start {
+  var options = exec.Start { ..on_new_terminal(), terminal_modes: modes }
+  if size is some((rows, columns)) {
+    options.rows = rows
+    options.columns = columns
+  }
+
+  if not has_errors { options.error = :pipe }
+  options
+}
+
 pub fn Helper.start(program: Str, arguments: [Text], options: exec.Start) -> Helper {
   // The exit codes are a shell's.
   child = match exec.start(exec.any_program(program, arguments), options) {
@@ -144,6 +160,10 @@ pub fn Helper.has_open_output(self) -> Bool { not @outputs.is_empty() }
 
 // This fails only if the helper has exited or become another user, when the caller's would too.
 pub fn Helper.signal(self, signal: SignalKind) { _ = Exec.signal(@child, signal, false) }
+
+pub fn Helper.resize(self, rows: Int, columns: Int) {
+  if @terminal is some(terminal) { _ = Exec.resize(terminal, rows, columns) }
+}
 
 // Adds what to wait for: output on `sinks`, and room in its input or the closing of that.
 pub fn Helper.add_to(self, edit watch: Watch, sinks: [Sink]) {

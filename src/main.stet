@@ -3,10 +3,11 @@ import io
 import sockets
 import system
 import unix
-import ./caller { Caller, relayed_signals }
+import ./caller { Caller, caught_signals }
 import ./failure { Failure }
 import ./folder
 import ./helper { Helper }
+import ./keyboard
 import ./listing
 import ./notation
 import ./player { Player }
@@ -24,9 +25,10 @@ type Command =
   | show(file: cli.File)    // check a recording, and print it
 
 data RecordOptions {
-  pty: Bool,    // give the helper a pseudo-terminal
+  pty: Bool,    // give the helper a pseudo-terminal, even if the caller has no terminal
+  pipes: Bool,  // give the helper pipes, even if the caller has a terminal
   name: Name?,  // save it as NAME.rec, replacing any such recording
-}
+} where not (pty and pipes), "choose --pty or --pipes, and not both"
 
 type Name = Text
   where not it.is_empty() and not it.starts_with(".") and not it.has('/'),
@@ -62,18 +64,43 @@ fn Call.helper(self) -> Str {
   name else whole
 }
 
+// Catches the caller's signals while `talk` runs, and leaves its terminal as it was.
+fn with_caller<E>(talk: fn(edit Caller, sockets.SignalQueue) -> Ending fails E) -> Ending {
+  sockets.receive_signals(caught_signals, signals => {
+    var caller = Caller.new()
+    ending = talk(edit caller, signals) catch e {
+      caller.restore_terminal()
+      fail e
+    }
+
+    caller.restore_terminal()
+    ending
+  })
+}
+
+table link_for(has_terminal: Bool, wants_pipes: Bool, wants_pty: Bool) -> Link {
+  _    | true | _    => :pipes
+  true | _    | _    => :terminal
+  _    | _    | true => :pty
+  _    | _    | _    => :pipes
+}
+
 fn run_record(place: Path, call: Call, options: RecordOptions) -> Ending {
   io.make_folders(place)
-  sockets.receive_signals(relayed_signals, signals => {
-    var caller = Caller.new()
-    link: Link = if options.pty { :pty } else { :pipes }
+  link = link_for(keyboard.is_available(), options.pipes, options.pty)
+  with_caller((edit caller, signals) => {
     start = match link {
       :pipes => helper.piped()
       :pty => helper.on_new_terminal()
+      :terminal => helper.on_copy_of_terminal(
+        caller.make_raw(),
+        caller.window_size(),
+        caller.has_merged_outputs(),
+      )
     }
 
-    (steps, ending) =
-      relay.run(Helper.start(call.program, call.arguments, start), edit caller, signals)
+    running = Helper.start(call.program, call.arguments, start)
+    (steps, ending) = relay.run(running, edit caller, signals)
     arguments = call.arguments.map(word => recording.exact_pieces(system.raw_name_bytes(word)))
     folder.save(place, options.name, Recording {
       helper: call.helper(),
@@ -88,14 +115,15 @@ fn run_record(place: Path, call: Call, options: RecordOptions) -> Ending {
 }
 
 fn run_replay(place: Path, call: Call, options: ReplayOptions) -> Ending {
-  sockets.receive_signals(relayed_signals, signals => {
+  with_caller((edit caller, signals) => {
     var saved = folder.load(place)
     saved.retain(one => one.recording.helper == call.helper())
     if saved.is_empty() {
       fail Failure { message: "{place} has no recording of {call.helper()}" }
     }
 
-    var player = Player.new(saved, call.arguments), caller = Caller.new()
+    var player = Player.new(saved, call.arguments, keyboard.is_available())
+    if player.uses_terminal { _ = caller.make_raw() }
     timing = replay.Timing { settle: options.settle, timeout: options.timeout else forever }
     replay.play(edit player, edit caller, signals, timing)
   })

@@ -3,28 +3,51 @@
 import ./candidate { Candidate }
 import ./failure { Failure }
 import ./folder { Saved }
+import ./keyboard
 import ./owed { Act }
 import ./recording { Cue, Sink }
 import ./reports
 
 pub type Player {
   candidates: List<Candidate>,
+  pub readonly uses_terminal: Bool,
   // The report, once the conversation can't go on. The candidates are then those that got furthest.
   pub readonly divergence: Text? = none,
 } where not candidates.is_empty()
 
-// Starts with those of the helper's recordings whose arguments fit.
-pub fn Player.new(take saved: List<Saved>, arguments: [Text]) -> Player {
+// Starts with those of the helper's recordings whose arguments fit. A terminal's recordings are
+// only for a caller that has a terminal, and if there are any, it gets no others.
+pub fn Player.new(
+  take saved: List<Saved>,
+  arguments: [Text],
+  has_terminal: Bool = false,
+) -> Player {
   if not saved.any(one => fits(one, arguments)) {
     fail Failure { message: reports.unknown_arguments(saved, arguments) }
   }
 
+  saved.retain(one => fits(one, arguments))
+  uses_terminal = has_terminal and saved.any(one => one.recording.link is :terminal)
   var candidates = List<Candidate>()
   for one in take saved {
-    if fits(one, arguments) { candidates.push(Candidate.new(one)) }
+    if (one.recording.link is :terminal) == uses_terminal {
+      candidates.push(Candidate.new(if uses_terminal { with_enter_as_newline(one) } else { one }))
+    }
   }
 
-  Player { candidates }
+  if candidates.is_empty() {
+    fail Failure { message: "this call was recorded on a terminal, but the caller has none now" }
+  }
+
+  Player { candidates, uses_terminal }
+}
+
+fn with_enter_as_newline(take saved: Saved) -> Saved {
+  for edit step in saved.recording.steps {
+    if edit step is :input(:exact(keys)) { keys = keyboard.with_enter_as_newline(keys) }
+  }
+
+  saved
 }
 
 fn fits(saved: Saved, arguments: [Text]) -> Bool {
@@ -32,6 +55,10 @@ fn fits(saved: Saved, arguments: [Text]) -> Bool {
 }
 
 pub fn Player.hear(edit self, bytes: [u8]) {
+  if @uses_terminal { @narrow(keyboard.with_enter_as_newline(bytes)) } else { @narrow(bytes) }
+}
+
+fn Player.narrow(edit self, bytes: [u8]) {
   if @divergence is not none { return }
 
   var taken = List<Int>()

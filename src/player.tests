@@ -2,14 +2,14 @@ import ./notation
 import ./recording { Recording, Step }
 
 // Each recording is given as its lines, with semicolons between them. They're named 1, 2 and so on.
-fn player_of(recordings: [Str], arguments: [Text] = []) -> Player {
+fn player_of(recordings: [Str], arguments: [Text] = [], has_terminal: Bool = false) -> Player {
   var saved = List<Saved>()
   for at, lines in recordings {
     text = "standin recording 1\nhelper \"h\"\n" + lines.replace("; ", "\n")
     saved.push(Saved { name: "{at + 1}", recording: notation.parse(text) })
   }
 
-  Player.new(saved, arguments)
+  Player.new(saved, arguments, has_terminal)
 }
 
 // Returns all that's due: output as it is, and anything else in brackets.
@@ -125,6 +125,15 @@ test "a signal has to be in the recording, and in its place" {
   expect early.divergence is none and early.answer_silence() == "" and early.divergence is not none
   other.notice(:signal(:int))
   expect other.divergence is some(report) and report.contains("received: caller sends SIGINT")
+}
+
+test "a terminal's recording is for a terminal, where Enter is either CR or LF" {
+  typed = `via terminal; stdin "a\r"; stdout "typed"; exit 0`
+  piped = `stdin "a\r"; stdout "piped"; exit 0`
+  var person = player_of([typed, piped], has_terminal: true), script = player_of([typed, piped])
+  expect person.answer(each("a\r", "a\n")) == "typed[exit 0]"
+  expect script.answer("a\n") == "" and script.divergence is not none
+  expect player_of([typed]) fails Failure { .. }
 }
 
 // A tiny alphabet makes generated recordings overlap.

@@ -50,9 +50,11 @@ pub type Step =
 
 pub type Ending = exited(u8) | killed(SignalKind)
 
-// How the helper was connected. With `pty` it had a pseudo-terminal, but the caller used plain
-// streams.
-pub type Link = pipes | pty
+// How the helper was connected.
+pub type Link =
+  | pipes
+  | pty       // It had a pseudo-terminal, but the caller used plain streams.
+  | terminal  // It had a pseudo-terminal, which stood for the caller's own.
 
 pub data Recording {
   helper: Text,  // The helper's file name, without its folder.

@@ -56,6 +56,10 @@ pub fn run(take helper: Helper, edit caller: Caller, signals: SignalQueue) -> (L
 fn Relay.note(edit self, take step: Step) { add_step(edit @steps, step) }
 
 fn Relay.pass_cues(edit self, edit caller: Caller) {
+  if caller.take_resize() and caller.window_size() is some((rows, columns)) {
+    @helper.resize(rows, columns)
+  }
+
   for cue in caller.take_cues() {
     @note(:cue(cue))
     match cue {
@@ -98,7 +102,9 @@ fn Relay.pass_input(edit self, edit caller: Caller) {
       }
       :ended => {
         @note(:cue(:close(:stdin)))
-        @helper.end_input()
+
+        // A raw terminal's input ends only when it hangs up.
+        if caller.is_raw { @helper.hang_up(:stdout) } else { @helper.end_input() }
       }
       :nothing => {}
     }

@@ -1,0 +1,47 @@
+// The terminal that a caller gave us. While we have it, it's raw: echo, line editing and Ctrl-C are
+// the work of the helper's own terminal, and so they're in the recording.
+import exec { TerminalModes }
+import net { ConnId }
+import ./failure { Failure }
+import ./waiting
+
+pub fn is_available() -> Bool {
+  Terminal.is_terminal(:input) and Terminal.is_terminal(:output)
+}
+
+// A terminal holds 4,096 bytes of input, so it can't have more lines than that.
+const max_lines = 4096
+
+// Makes the terminal raw. Returns the modes that it had, and the keys that were typed ahead.
+pub fn take_over(terminal: ConnId) -> (TerminalModes, List<u8>) {
+  :ok(modes) = Exec.modes(terminal) else fail Failure { message: "can't read the terminal's modes" }
+  keys = if modes.has(:icanon) { read_finished_lines(terminal, modes.character(:eof)) } else { [] }
+  if Terminal.set_input_mode(:raw) is :failed(cause) {
+    fail Failure { message: "can't make the terminal raw: {cause}" }
+  }
+
+  (modes, keys)
+}
+
+// Going raw would turn each Ctrl-D that's waiting into a zero byte, so those are read first.
+fn read_finished_lines(terminal: ConnId, eof_key: u8) -> List<u8> {
+  var keys = List<u8>()
+  for _ in 0..max_lines {
+    match waiting.read_arrived(terminal) {
+      :bytes(line) => {
+        keys.extend(line)
+        if not line.ends_with("\n") { keys.push(eof_key) }
+      }
+      :ended => keys.push(eof_key)
+      :nothing => break
+    }
+  }
+
+  keys
+}
+
+// This fails only if the terminal has hung up, and then its modes don't matter.
+pub fn give_back() { _ = Terminal.set_input_mode(:normal) }
+
+// A terminal turns CR into LF until it's raw, so which one we get for Enter depends on timing.
+pub fn with_enter_as_newline(keys: [u8]) -> List<u8> { keys.replace("\r", "\n") }
