@@ -1,7 +1,8 @@
 // A recording that fits the conversation so far.
 import system
 import ./folder { Saved }
-import ./matcher
+import ./marks { Label }
+import ./matcher { Matcher }
 import ./notation
 import ./owed { Owed }
 import ./quoting
@@ -17,24 +18,51 @@ pub type Candidate {
   pub owed: Owed,
   ending: Ending,
   has_ended: Bool = false,
+  details: Map<Label, Detail>,
 }
+
+// What a labeled mark matched. One in the input is kept as its place in the pattern, since it may
+// still be arriving.
+type Detail = argument(List<u8>) | input(start: Int, end: Int)
 
 // Returns the position of the first argument that doesn't fit, or that only one side has.
 pub fn find_misfit(recorded: [List<Piece>], arguments: [Text]) -> Int? {
   for at in 0..max(recorded.size, arguments.size) {
     if at == recorded.size or at == arguments.size { return at }
-    pattern = recorded[at].flat_map(piece => piece.symbols())
-    if matcher.whole_match(pattern, system.raw_name_bytes(arguments[at])) is none { return at }
+    if match_argument(recorded[at], arguments[at]) is none { return at }
   }
 
   none
 }
 
-pub fn Candidate.new(take saved: Saved) -> Candidate {
+fn match_argument(pieces: [Piece], argument: Str) -> Matcher? {
+  matcher.whole_match(pieces.flat_map(piece => piece.symbols()), system.raw_name_bytes(argument))
+}
+
+fn details_in(recorded: [List<Piece>], arguments: [Text]) -> Map<Label, Detail> {
+  var details = Map<Label, Detail>()
+  for at, pieces in recorded {
+    matched = match_argument(pieces, arguments[at]) else panic("a candidate's arguments fit")
+    var start = 0
+    for piece in pieces {
+      end = start + piece.symbol_count()
+      if piece is :mark(_, some(label)) {
+        details[label] = :argument(matched.bytes_for(start, end))
+      }
+
+      start = end
+    }
+  }
+
+  details
+}
+
+pub fn Candidate.new(take saved: Saved, arguments: [Text]) -> Candidate {
   var candidate = Candidate {
     name: take saved.name,
     track: Track.new(take saved.recording.steps),
     owed: Owed.new(),
+    details: details_in(saved.recording.arguments, arguments),
     ending: saved.recording.ending,
   }
 
@@ -58,8 +86,15 @@ fn Candidate.collect_replies(edit self) {
   while @track.advance() is some(at) {
     match @track.steps[at] {
       :output(sink, bytes) => @owed.add_write(sink, bytes)
+      :repeat(sink, label) => match @details[label] {
+        :argument(bytes) => @owed.add_write(sink, bytes)
+        :input(start, end) => @owed.add_write(sink, @track.input.bytes_for(start, end))
+      }
       :close(stream) => @owed.add_close(stream)
-      :input(_) | :more_input | :cue(_) => {}
+      :input(piece) => if piece is :mark(_, some(label)) {
+        @details[label] = :input(@track.input_passed - piece.symbol_count(), @track.input_passed)
+      }
+      :more_input | :cue(_) => {}
     }
   }
 
@@ -113,11 +148,11 @@ pub fn first_line(bytes: [u8]) -> [u8] {
 
 fn candidate_from(lines: Str) -> Candidate {
   recording = notation.parse("standin recording 1\nhelper \"h\"\n{lines}\nexit 3")
-  Candidate.new(Saved { name: "h.rec", recording })
+  Candidate.new(Saved { name: "h.rec", recording }, [])
 }
 
 test "arguments have to fit one for one" {
-  recorded: List<List<Piece>> = [[:exact("-d".bytes), :mark(:date)], []]
+  recorded: List<List<Piece>> = [[:exact("-d".bytes), :mark(:date, none)], []]
   expect find_misfit(recorded, ["-d2027-01-06", ""]) is none
   expect find_misfit(recorded, ["-d2027-01-066", ""]) == 0
   expect find_misfit(recorded, ["-d2027-01-06"]) == 1

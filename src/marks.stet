@@ -12,6 +12,11 @@ pub table Mark | shape: Str = "" | run: Class? = none {
   text         | _               | :in_line
 }
 
+// A name for what a mark matched, by which a reply can repeat it.
+pub type Label = Text
+  where not it.is_empty()
+    and it.bytes.all(byte => byte.is_letter() or byte.is_digit() or byte == '_')
+
 // Only what follows an open-ended mark shows that all of it has arrived.
 pub fn Mark.is_open_ended(self) -> Bool { @run is not none }
 

@@ -55,6 +55,7 @@ pub type Matcher {
   pub readonly pattern: List<Symbol>,
   pub readonly heard: List<u8>,
   pub readonly matched: Size,  // how many of the pattern's symbols have arrived
+  repeats: List<Size> = [],    // what `matched` was at each byte of a run after its first
 }
   claim @matched <= @pattern.size and fits(@pattern[..@matched], @heard)
   // Only the bytes count, and not how they were split.
@@ -67,6 +68,15 @@ pub fn Matcher.new(take pattern: List<Symbol>) -> Matcher {
 }
 
 pub fn Matcher.is_complete(self) -> Bool { @matched == @pattern.size }
+
+// Returns the bytes that matched the symbols in `start..end`.
+pub fn Matcher.bytes_for(self, start: Int, end: Int) -> [u8] {
+  @heard[@size_of_first(start)..@size_of_first(end)]
+}
+
+fn Matcher.size_of_first(self, symbols: Int) -> Int {
+  symbols + @repeats.partition_point(matched => matched <= symbols)
+}
 
 // Takes bytes up to the first that strays from the pattern, and returns how many it took.
 pub fn Matcher.hear(edit self, bytes: [u8]) -> Size {
@@ -91,7 +101,9 @@ fn Matcher.hear_byte(edit self, byte: u8) -> Bool {
 
   if @matched < @pattern.size and accepts(@pattern[@matched], byte) {
     @matched += 1
-  } else if not (@matched > 0 and @pattern[@matched - 1] is :run(class) and is_in(class, byte)) {
+  } else if @matched > 0 and @pattern[@matched - 1] is :run(class) and is_in(class, byte) {
+    @repeats.push(@matched)
+  } else {
     return false
   }
 

@@ -49,3 +49,10 @@ test "a byte at a time is the same as all at once" (letters: List<Letter>) {
 
   expect split == whole and split.heard == input[..taken]
 }
+
+test "each symbol's bytes can be found" {
+  var matcher = matcher_for("#,#?;*")
+  expect matcher.hear("123,45;to do") == 12
+  expect matcher.bytes_for(0, 1) == "123".bytes and matcher.bytes_for(2, 3) == "4".bytes
+  expect matcher.bytes_for(1, 5) == ",45;".bytes and matcher.bytes_for(5, 6) == "to do".bytes
+}

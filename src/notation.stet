@@ -1,7 +1,7 @@
 // The text of a recording's file, which people read and edit. README.md describes it.
 import system
 import unix
-import ./marks { Mark }
+import ./marks { Label, Mark }
 import ./order { OrderCheck }
 import ./quoting { quote }
 import ./recording { Cue, Ending, Link, Piece, Recording, Sink, Step, Stream, add_step }
@@ -20,15 +20,14 @@ pub fn write(recording: Recording) -> Text {
   text.add("\n")
 
   for at, step in recording.steps {
+    continues_line = at > 0 and is_same_line(recording.steps[at - 1], step)
     match step {
-      :input(piece) => {
-        continues_line =
-          at > 0 and recording.steps[at - 1] is :input(before) and not ends_line(before)
-        add_piece(edit text, "stdin", piece, continues_line)
-      }
+      :input(:exact(bytes)) => add_bytes(edit text, "stdin", bytes, continues_line)
+      :input(piece) => add_part(edit text, "stdin", piece_text(piece), continues_line)
       :more_input => add_line(edit text, "stdin", "...")
       :cue(cue) => add_line(edit text, "caller", cue_text(cue))
-      :output(sink, bytes) => add_bytes(edit text, sink.name, bytes, false)
+      :output(sink, bytes) => add_bytes(edit text, sink.name, bytes, continues_line)
+      :repeat(sink, label) => add_part(edit text, sink.name, "<{label}>", continues_line)
       :close(stream) => add_line(edit text, "close", stream.name)
     }
   }
@@ -44,12 +43,16 @@ fn add_part(edit text: Text, keyword: Str, part: Str, continues_line: Bool) {
   text.add(" {part}\n")
 }
 
-fn ends_line(piece: Piece) -> Bool { piece is :exact(bytes) and bytes.ends_with("\n") }
+fn is_same_line(earlier: Step, step: Step) -> Bool {
+  if earlier is :input(:exact(bytes)) | :output(_, bytes) and bytes.ends_with("\n") { return false }
+  stream_of(step) is not none and stream_of(step) == stream_of(earlier)
+}
 
-fn add_piece(edit text: Text, keyword: Str, piece: Piece, continues_line: Bool) {
-  match piece {
-    :exact(bytes) => add_bytes(edit text, keyword, bytes, continues_line)
-    :mark(_) => add_part(edit text, keyword, piece_text(piece), continues_line)
+fn stream_of(step: Step) -> Stream? {
+  match step {
+    :input(_) => :stdin
+    :output(sink, _) | :repeat(sink, _) => sink
+    :more_input | :cue(_) | :close(_) => none
   }
 }
 
@@ -66,7 +69,8 @@ fn add_bytes(edit text: Text, keyword: Str, bytes: [u8], continues_line: Bool) {
 fn piece_text(piece: Piece) -> Text {
   match piece {
     :exact(bytes) => quote(bytes)
-    :mark(mark) => "<{mark.name}>"
+    :mark(mark, none) => "<{mark.name}>"
+    :mark(mark, some(label)) => "<{mark.name} as {label}>"
   }
 }
 
@@ -142,14 +146,14 @@ fn Draft.add(edit self, line: [u8]) {
   match keyword {
     "helper" => {
       check(@helper is none, "the helper is named twice")
-      @helper = system.decode_file_name(parse_bytes(rest))
+      @helper = parse_helper(rest)
     }
-    "arg" => @arguments.push(parse_argument(rest))
+    "arg" => @add_argument(rest)
     "via" => @link = Link.from_name(rest) else fail Problem { text: "unknown kind of connection" }
     "stdin" if rest == "..." => @add_step(:more_input)
     "stdin" => for piece in take parse_pieces(rest) { @add_step(:input(piece)) }
-    "stdout" => @add_step(:output(:stdout, parse_bytes(rest)))
-    "stderr" => @add_step(:output(:stderr, parse_bytes(rest)))
+    "stdout" => @add_output(:stdout, rest)
+    "stderr" => @add_output(:stderr, rest)
     "caller" => @add_step(:cue(parse_cue(rest)))
     "close" => @add_step(:close(parse_stream(rest)))
     "exit" => @end(:exited(parse_exit_code(rest)))
@@ -173,12 +177,15 @@ fn first_word(text: Str) -> (Str, Str) {
   (word, (rest else "").trim_start())
 }
 
-fn parse_pieces(text: Str) -> List<Piece> {
+// A string in quotes, or what's between < and >.
+type Token = quoted(List<u8>) | bracketed(Text)
+
+fn parse_tokens(text: Str) -> List<Token> {
   check(not text.is_empty(), "expected a string in quotes")
-  var pieces = List<Piece>(), rest = text.bytes
+  var tokens = List<Token>(), rest = text.bytes
   while not rest.is_empty() {
     if rest.strip_prefix("<") is some(opened) and opened.cut('>') is (inside, some(after)) {
-      pieces.push(parse_mark(inside.utf8_lossy()))
+      tokens.push(:bracketed(inside.utf8_lossy()))
       rest = after.trim_start()
       continue
     }
@@ -188,37 +195,59 @@ fn parse_pieces(text: Str) -> List<Piece> {
       fail Problem { text: if e is :unclosed { "a quote isn't closed" } else { "unknown escape" } }
     }
 
-    if not bytes.is_empty() { pieces.push(:exact(bytes)) }
+    if not bytes.is_empty() { tokens.push(:quoted(bytes)) }
     rest = rest[size..].trim_start()
   }
 
-  pieces
+  tokens
 }
 
-fn parse_mark(name: Str) -> Piece {
-  known = Mark.all.map(mark => "<{mark.name}>").join(", ")
-  :mark(Mark.from_name(name) else fail Problem { text: "expected one of the marks {known}" })
+fn parse_pieces(text: Str) -> List<Piece> {
+  parse_tokens(text).map(token => match token {
+    :quoted(bytes) => Piece.exact(bytes)
+    :bracketed(inside) => parse_mark(inside)
+  })
 }
 
-fn parse_argument(text: Str) -> List<Piece> {
+fn parse_mark(text: Str) -> Piece {
+  (name, label) = text.cut_text(" as ")
+  mark = Mark.from_name(name) else {
+    known = Mark.all.map(one => "<{one.name}>").join(", ")
+    fail Problem { text: "expected one of the marks {known}" }
+  }
+
+  :mark(mark, if label is some(word) { parse_label(word) } else { none })
+}
+
+fn parse_label(text: Str) -> Label {
+  Label.of(text) else fail Problem { text: "a label is made of letters, digits and underscores" }
+}
+
+fn Draft.add_argument(edit self, text: Str) {
   pieces = parse_pieces(text)
-  for at in 1..pieces.size {
-    if pieces[at - 1].is_open_ended() {
-      check(pieces[at] is :exact(_), order.Fault.unended_mark.message)
+  for at, piece in pieces {
+    if at > 0 and pieces[at - 1].is_open_ended() {
+      check(piece is :exact(_), order.Fault.unended_mark.message)
     }
+
+    @order.note_label(piece)
   }
 
-  pieces
+  @arguments.push(pieces)
 }
 
-fn parse_bytes(text: Str) -> List<u8> {
-  var all = List<u8>()
-  for piece in parse_pieces(text) {
-    :exact(bytes) = piece else fail Problem { text: "only arguments and stdin can have marks" }
-    all.extend(bytes)
+fn Draft.add_output(edit self, sink: Sink, text: Str) {
+  for token in take parse_tokens(text) {
+    @add_step(match take token {
+      :quoted(bytes) => :output(sink, bytes)
+      :bracketed(label) => :repeat(sink, parse_label(label))
+    })
   }
+}
 
-  all
+fn parse_helper(text: Str) -> Text {
+  [:quoted(name)] = parse_tokens(text) else fail Problem { text: "expected one name in quotes" }
+  system.decode_file_name(name)
 }
 
 fn parse_cue(text: Str) -> Cue {

@@ -88,7 +88,7 @@ test "marks stay on the line that they're part of" {
     exit 0
 
     """
-  expect parse(text).arguments == [[:exact("--day=".bytes), :mark(:date)]]
+  expect parse(text).arguments == [[:exact("--day=".bytes), :mark(:date, none)]]
   expect write(parse(text)) == text
 }
 
@@ -100,4 +100,22 @@ test "steps that can't be played are refused" {
   expect problem_with("caller closes stdin\nstdin \"a\"") == "4: that stream is already closed"
   expect problem_with("close stderr\nstderr \"a\"") == "4: that stream is already closed"
   expect problem_with("stdin <day>").starts_with("3: expected one of the marks <date>, ")
+}
+
+test "a reply can repeat a labeled mark, but only one above it" {
+  text = """
+    standin recording 1
+    helper "h"
+    arg    <date as day>
+
+    stdin  <number as id> "\\n"
+    stdout <id> " on " <day> "\\n"
+    stderr <id>
+    exit 0
+
+    """
+  expect write(parse(text)) == text
+  expect problem_with("stdout <id>\nstdin <date as id>") == "3: no mark above has that label"
+  expect problem_with("stdin <date as a b>")
+    == "3: a label is made of letters, digits and underscores"
 }

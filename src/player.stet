@@ -31,7 +31,9 @@ pub fn Player.new(
   var candidates = List<Candidate>()
   for one in take saved {
     if (one.recording.link is :terminal) == uses_terminal {
-      candidates.push(Candidate.new(if uses_terminal { with_enter_as_newline(one) } else { one }))
+      candidates.push(
+        Candidate.new(if uses_terminal { with_enter_as_newline(one) } else { one }, arguments)
+      )
     }
   }
 

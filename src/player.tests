@@ -136,6 +136,17 @@ test "a terminal's recording is for a terminal, where Enter is either CR or LF" 
   expect player_of([typed]) fails Failure { .. }
 }
 
+test "a reply repeats the details that this caller gave" {
+  lines =
+    `arg <word as host> ":" <number as port>; stdin "#" <number as id> "\n"; stdout <id> "@" <port>`
+      + `; stdin <text as id>; caller closes stdin; stdout <host> <id>; exit 0`
+  var player = player_of([lines], ["db:5432"])
+  expect player.answer("#12") == "" and player.answer("34\nto") == "1234@5432"
+  expect player.answer(" do") == ""
+  player.notice(:close(:stdin))
+  expect player.said() == "dbto do[exit 0]"
+}
+
 // A tiny alphabet makes generated recordings overlap.
 table Turn | is_input: Bool | byte: u8 {
   hear_a   | true           | 'a'

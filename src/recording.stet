@@ -1,6 +1,6 @@
 // What a recording holds: the helper's command line, and both sides of the conversation in order.
 import unix { SignalKind }
-import ./marks { Mark }
+import ./marks { Label, Mark }
 import ./matcher { Symbol }
 
 pub type Stream = stdin | stdout | stderr
@@ -9,12 +9,12 @@ pub type Stream = stdin | stdout | stderr
 pub type Sink = Stream where it is not :stdin
 
 // Part of an argument, or of the caller's input.
-pub type Piece = exact(List<u8>) | mark(Mark)
+pub type Piece = exact(List<u8>) | mark(Mark, Label?)
 
 pub spec fn symbols_of(piece: Piece) -> [Symbol] {
   match piece {
     :exact(bytes) => bytes.map(byte => Symbol.exact(byte))
-    :mark(mark) => marks.symbols_of(mark)
+    :mark(mark, _) => marks.symbols_of(mark)
   }
 }
 
@@ -23,7 +23,7 @@ pub fn Piece.symbol_count(self) -> Size {
 
   match self {
     :exact(bytes) => bytes.size
-    :mark(mark) => mark.symbols().size
+    :mark(mark, _) => mark.symbols().size
   }
 }
 
@@ -32,11 +32,11 @@ pub fn Piece.symbols(self) -> List<Symbol> {
 
   match self {
     :exact(bytes) => bytes.map(byte => Symbol.exact(byte))
-    :mark(mark) => mark.symbols()
+    :mark(mark, _) => mark.symbols()
   }
 }
 
-pub fn Piece.is_open_ended(self) -> Bool { self is :mark(mark) and mark.is_open_ended() }
+pub fn Piece.is_open_ended(self) -> Bool { self is :mark(mark, _) and mark.is_open_ended() }
 
 // Something that the caller does, apart from writing.
 pub type Cue = close(Stream) | signal(SignalKind)
@@ -46,7 +46,8 @@ pub type Step =
   | more_input  // The caller had more to say when the helper stopped listening.
   | cue(Cue)
   | output(Sink, List<u8>)
-  | close(Stream)  // The helper closes a stream, and keeps running.
+  | repeat(Sink, Label)  // The helper writes what the latest mark with this label matched.
+  | close(Stream)        // The helper closes a stream, and keeps running.
 
 pub type Ending = exited(u8) | killed(SignalKind)
 

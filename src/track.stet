@@ -151,7 +151,7 @@ pub fn Track.advance(edit self) -> Size? {
       if not @is_ahead_in(cue) { return none }
       @cues_passed.push(cue)
     }
-    :more_input | :output(_, _) | :close(_) => {}
+    :more_input | :output(_, _) | :repeat(_, _) | :close(_) => {}
   }
 
   @passed += 1
