@@ -11,9 +11,10 @@ import ./keyboard
 import ./listing
 import ./notation
 import ./player { Player }
-import ./recording { Ending, Link, Recording }
+import ./recording { Ending, Link, Piece, Recording }
 import ./relay
 import ./replay
+import ./vary
 
 // Records a conversation with a helper command, and impersonates the helper later.
 type Command =
@@ -25,9 +26,10 @@ type Command =
   | show(file: cli.File)    // check a recording, and print it
 
 data RecordOptions {
-  pty: Bool,    // give the helper a pseudo-terminal, even if the caller has no terminal
-  pipes: Bool,  // give the helper pipes, even if the caller has a terminal
-  name: Name?,  // save it as NAME.rec, replacing any such recording
+  pty: Bool,              // give the helper a pseudo-terminal, even if the caller has no terminal
+  pipes: Bool,            // give the helper pipes, even if the caller has a terminal
+  vary: List<vary.Kind>,  // mark each such detail in the arguments and input as changing
+  name: Name?,            // save it as NAME.rec, replacing any such recording
 } where not (pty and pipes), "choose --pty or --pipes, and not both"
 
 type Name = Text
@@ -42,7 +44,7 @@ data ReplayOptions {
 type Pause = Duration where it > 0s, "has to be more than zero"
 
 Command is cli.Cli
-RecordOptions is cli.Cli { name as "--name NAME" }
+RecordOptions is cli.Cli { name as "--name NAME", vary as "--vary" }
 ReplayOptions is cli.Cli
 
 // A helper's command line.
@@ -62,6 +64,13 @@ fn Call.from(command: cli.Rest) -> Call {
 fn Call.helper(self) -> Str {
   (whole, name) = @program.cut_last('/')
   name else whole
+}
+
+fn Call.exact_arguments(self) -> List<List<Piece>> {
+  @arguments.map(argument => {
+    pieces: List<Piece> = [:exact(system.raw_name_bytes(argument))]
+    pieces
+  })
 }
 
 // Catches the caller's signals while `talk` runs, and leaves its terminal as it was.
@@ -101,15 +110,16 @@ fn run_record(place: Path, call: Call, options: RecordOptions) -> Ending {
 
     running = Helper.start(call.program, call.arguments, start)
     (steps, ending) = relay.run(running, edit caller, signals)
-    arguments = call.arguments.map(word => recording.exact_pieces(system.raw_name_bytes(word)))
-    folder.save(place, options.name, Recording {
+    var recording = Recording {
       helper: call.helper(),
-      arguments,
+      arguments: call.exact_arguments(),
       link,
       steps,
       ending,
-    })
+    }
 
+    vary.mark_details(edit recording, options.vary)
+    folder.save(place, options.name, recording)
     ending
   })
 }

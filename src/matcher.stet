@@ -17,7 +17,7 @@ pub table is_in(class: Class, byte: u8) -> Bool {
   _          | _                                   => false
 }
 
-fn accepts(symbol: Symbol, byte: u8) -> Bool {
+pub fn accepts(symbol: Symbol, byte: u8) -> Bool {
   match symbol {
     :exact(expected) => byte == expected
     :one(class) | :run(class) => is_in(class, byte)

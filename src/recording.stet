@@ -83,8 +83,6 @@ pub fn add_step(edit steps: List<Step>, take step: Step) {
   steps.push(step)
 }
 
-pub fn exact_pieces(take bytes: List<u8>) -> List<Piece> { [:exact(bytes)] }
-
 pub fn signal_name(signal: SignalKind) -> Text { "SIG{signal.name.upper_ascii()}" }
 
 pub fn signal_named(name: Str) -> SignalKind? {

@@ -41,6 +41,14 @@ class Record(Case):
             self.assertEqual(self.call(*args, *words, input=data),
                              (0, b"|".join(words) + b"|" + data, b""))
 
+    def test_details_that_vary(self):
+        record, replay = both_modes('read id; echo "$id done on $0"', "--vary=date", "--vary=uuid")
+        self.call(*record, "2027-01-06", input=b"123e4567-e89b-12d3-a456-426614174000\n")
+        new_id = b"00000000-1111-2222-3333-abcdefabcdef"
+        self.assertEqual(self.call(*replay, "2031-12-25", input=new_id + b"\n"),
+                         (0, new_id + b" done on 2031-12-25\n", b""))
+        self.assertEqual(self.call(*replay, "today", input=new_id + b"\n")[0], DIVERGED)
+
     def test_a_fatal_signal(self):
         for name in ["SEGV", "KILL", "PIPE"]:
             for args in both_modes(f"ulimit -c 0; echo x; kill -{name} $$"):
