@@ -7,6 +7,7 @@ import ./caller { Caller, caught_signals }
 import ./failure { Failure }
 import ./folder
 import ./helper { Helper }
+import ./install
 import ./keyboard
 import ./listing
 import ./notation
@@ -22,6 +23,8 @@ type Command =
   | record(folder: cli.File, command: cli.Rest, RecordOptions)
   // play the helper in COMMAND from FOLDER
   | replay(folder: cli.File, command: cli.Rest, ReplayOptions)
+  // write a SCRIPT that stands in for the HELPER at an absolute path
+  | install(script: cli.File, folder: cli.File, helper: cli.File)
   | list(folder: cli.File)  // check and summarize the recordings in FOLDER
   | show(file: cli.File)    // check a recording, and print it
 
@@ -143,6 +146,13 @@ fn run(command: Command) -> Ending {
   match command {
     :record(place, words, options) => return run_record(place.path(), Call.from(words), options)
     :replay(place, words, options) => return run_replay(place.path(), Call.from(words), options)
+    :install(script, place, real) => {
+      if not real.text().starts_with("/") {
+        fail cli.invalid("standin", "HELPER has to be an absolute path")
+      }
+
+      install.install(script.path(), place.path(), real.path())
+    }
     :list(place) => for saved in folder.load(place.path()) {
       io.write_stdout(listing.describe(saved))
     }
