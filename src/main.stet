@@ -1,5 +1,6 @@
 import cli
 import io
+import settings
 import sockets
 import system
 import unix
@@ -163,8 +164,15 @@ fn run(command: Command) -> Ending {
 }
 
 fn report(problem: Failure) -> u8 {
-  io.print_error("standin: {problem.message}")
+  message = "standin: {problem.message}"
+  copy_to_log(message) catch e { io.print_error("standin: can't write to STANDIN_LOG: {e}") }
+  io.print_error(message)
   problem.exit_code
+}
+
+// A caller may throw away its helper's errors, or the recording may have closed that stream.
+fn copy_to_log(message: Str) {
+  if settings.path("STANDIN_LOG") is some(log) { io.append_lines(log, "{message}\n") }
 }
 
 fn main() -> u8 {

@@ -1,5 +1,6 @@
 #!/usr/bin/env python3
 """Replays hand-written recordings over real pipes."""
+import os
 import signal
 import subprocess
 import time
@@ -37,6 +38,20 @@ class Replay(Case):
         self.assertEqual(self.call(*REPLAY, "-v")[:2], (DIVERGED, b""))
         self.assertEqual(self.call("replay", "tapes", "other"),
                          (DIVERGED, b"", b"standin: tapes has no recording of other\n"))
+
+    def test_the_log_has_each_failure_even_if_stderr_is_closed(self):
+        self.write_recording("a", "close stderr", 'stdin "a"', "exit 0")
+        processes = [self.start(*REPLAY, env={**os.environ, "STANDIN_LOG": "log"}) for _ in range(4)]
+        for process in processes:
+            self.expect_end(process.stderr)
+            process.stdin.write(b"b")
+        for process in processes:
+            self.expect_exit(process, DIVERGED)
+        with open("log") as file:
+            self.assertEqual(file.read(), 4 * (
+                "standin: the conversation diverged before any input\n"
+                '  received: "b"\n'
+                '  expected: "a" (a.rec)\n'))
 
     def test_it_dies_by_the_recorded_signal(self):
         for name in ["SIGSEGV", "SIGKILL", "SIGPIPE", "SIGTERM", "SIGINT", "SIGABRT"]:
