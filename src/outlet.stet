@@ -3,10 +3,17 @@ import net { ConnId }
 
 pub type Flushed = idle | progressed | broken
 
+// A pipe is a fixed number of pages, and a write that doesn't fit in the last one starts another.
+// Relaying groups bytes differently from how they were written, so output that fitted without us
+// could fill the pipe with half-empty pages, and hang a caller that reads only after the exit. So
+// each page is finished by a write of its own.
+const page_bytes = 4096
+
 pub type Outlet {
   pub readonly conn: ConnId,
   queue: List<u8> = [],
   sent: Size = 0,  // how much of the queue has been written
+  page_fill: Int = 0,
 } where sent <= queue.size
 
 pub fn Outlet.new(conn: ConnId) -> Outlet { Outlet { conn } }
@@ -27,13 +34,15 @@ pub fn Outlet.add(edit self, bytes: [u8]) {
 pub fn Outlet.flush(edit self) -> Flushed {
   var flushed = Flushed.idle
   while @backlog() > 0 {
-    :sent(count) = Net.write_some(@conn, @queue[@sent..]) else {
+    size = if @page_fill == 0 { @backlog() } else { min(@backlog(), page_bytes - @page_fill) }
+    :sent(count) = Net.write_some(@conn, @queue[@sent..@sent + size]) else {
       @sent = @queue.size
       return :broken
     }
 
     if count == 0 { break }
     @sent += count
+    @page_fill = (@page_fill + count) % page_bytes
     flushed = :progressed
   }
 

@@ -51,6 +51,13 @@ class Pressure(Case):
         for args in both_modes("head -c 60000 /dev/zero; head -c 60000 /dev/zero >&2"):
             self.expect_exit(self.start(*args), 0)
 
+    def test_output_that_fits_a_pipe_still_fits_when_relayed_in_bursts(self):
+        burst = 'for j in $(seq 21); do printf "%0100d" 0; done; printf . >&2; sleep 0.02'
+        for args in both_modes(f"for i in $(seq 30); do {burst}; done"):
+            process = self.start(*args)
+            self.expect_exit(process, 0)
+            self.expect(process.stdout, b"0" * 63000)
+
     def test_a_slow_reader_gets_the_last_output(self):
         for args in both_modes("head -c 150000 /dev/zero"):
             process = self.start(*args)
