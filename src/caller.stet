@@ -17,6 +17,9 @@ pub const caught_signals: [SignalKind] = [:term, :int, :hup, :quit, :usr1, :usr2
 // How long output may go unread, when there's reason to think that nobody will read it.
 pub const short_patience = 2s
 
+// Nothing tells a running job that it has been brought to the foreground, so it looks this often.
+const background_check_interval = 250ms
+
 // A place that output goes to. With 2>&1, both sinks share one, which keeps their bytes in order.
 type Destination { sinks: List<Sink>, outlet: Outlet, is_open: Bool = true }
 
@@ -75,6 +78,12 @@ fn is_pipe(path: Path) -> Bool {
   (file_details.metadata(path, true)?.kind == :pipe) catch _ { false }
 }
 
+pub fn Caller.has_terminal(self) -> Bool {
+  Terminal.is_terminal(:input) and Terminal.is_terminal(:output) and not @is_in_background()
+}
+
+fn Caller.is_in_background(self) -> Bool { keyboard.is_lent_out(@conns[:stdin]) }
+
 // Takes over the caller's terminal, and returns the modes that it had.
 pub fn Caller.make_raw(edit self) -> exec.TerminalModes {
   (modes, keys) = keyboard.take_over(@conns[:stdin])
@@ -101,7 +110,7 @@ pub fn Caller.is_talking(self) -> Bool { not @has_input_ended and not @closed.ha
 
 // Returns the input that has arrived. Its end is returned once.
 pub fn Caller.read(edit self) -> Arrival {
-  if not @is_talking() { return :nothing }
+  if not @is_talking() or @is_in_background() { return :nothing }
 
   if not @typed_ahead.is_empty() { return :bytes(replace(edit @typed_ahead, [])) }
 
@@ -176,7 +185,14 @@ pub fn Caller.take_cues(edit self) -> List<Cue> { replace(edit @cues, []) }
 // Says what to wait for: room for queued output, input if `reads`, and the closing of `watched`.
 pub fn Caller.watch(self, reads: Bool, watched: [Sink]) -> Watch {
   var watch = Watch {}
-  if reads and @is_talking() { watch.readable.push(@conns[:stdin]) }
+  if reads and @is_talking() {
+    if @is_in_background() {
+      watch.limit_to(background_check_interval)
+    } else {
+      watch.readable.push(@conns[:stdin])
+    }
+  }
+
   for destination in @destinations {
     if destination.outlet.backlog() > 0 {
       watch.writable.push(destination.outlet.conn)
@@ -224,9 +240,8 @@ pub fn Caller.deliver(edit self, signals: SignalQueue, patience: Duration) {
 
     left = patience - (Clock.monotonic() - @last_activity)
     if left <= 0s { return }
-    watch = @watch(@is_raw, [])
-    if not watch.writable.is_empty() {
-      @wake(waiting.wait(Watch { ..watch, limit: left }, signals))
-    }
+    var watch = @watch(@is_raw, [])
+    watch.limit_to(left)
+    if not watch.writable.is_empty() { @wake(waiting.wait(watch, signals)) }
   }
 }

@@ -173,7 +173,7 @@ pub fn Helper.add_to(self, edit watch: Watch, sinks: [Sink]) {
 
   if @input_state is :closed { return }
 
-  if @next_eof_key is some(due) { watch.limit = min(watch.limit, due - Clock.monotonic()) }
+  if @next_eof_key is some(due) { watch.limit_to(due - Clock.monotonic()) }
   if @input.backlog() > 0 {
     watch.writable.push(@input.conn)
   } else if @terminal is none {

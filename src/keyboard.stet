@@ -2,11 +2,14 @@
 // the work of the helper's own terminal, and so they're in the recording.
 import exec { TerminalModes }
 import net { ConnId }
+import unix
 import ./failure { Failure }
 import ./waiting
 
-pub fn is_available() -> Bool {
-  Terminal.is_terminal(:input) and Terminal.is_terminal(:output)
+// Whether this is our controlling terminal and another job has it. To read it or set its modes
+// would then stop this program, though the helper might never have touched it.
+pub fn is_lent_out(input: ConnId) -> Bool {
+  Exec.foreground(input) is :ok(group) and group != 0 and group != Process.identity().process_group
 }
 
 // A terminal holds 4,096 bytes of input, so it can't have more lines than that.

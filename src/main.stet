@@ -9,7 +9,6 @@ import ./failure { Failure }
 import ./folder
 import ./helper { Helper }
 import ./install
-import ./keyboard
 import ./listing
 import ./notation
 import ./player { Player }
@@ -100,8 +99,8 @@ table link_for(has_terminal: Bool, wants_pipes: Bool, wants_pty: Bool) -> Link {
 
 fn run_record(place: Path, call: Call, options: RecordOptions) -> Ending {
   io.make_folders(place)
-  link = link_for(keyboard.is_available(), options.pipes, options.pty)
   with_caller((edit caller, signals) => {
+    link = link_for(caller.has_terminal(), options.pipes, options.pty)
     start = match link {
       :pipes => helper.piped()
       :pty => helper.on_new_terminal()
@@ -136,7 +135,7 @@ fn run_replay(place: Path, call: Call, options: ReplayOptions) -> Ending {
       fail Failure { message: "{place} has no recording of {call.helper()}" }
     }
 
-    var player = Player.new(saved, call.arguments, keyboard.is_available())
+    var player = Player.new(saved, call.arguments, caller.has_terminal())
     if player.uses_terminal { _ = caller.make_raw() }
     timing = replay.Timing { settle: options.settle, timeout: options.timeout else forever }
     replay.play(edit player, edit caller, signals, timing)

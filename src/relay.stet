@@ -175,7 +175,7 @@ fn Relay.wait(
   var watch = caller.watch(@helper.has_room(), caller.pipes)
   @helper.add_to(edit watch, sinks.filter(sink => caller.has_room(sink)))
   watch.child = child
-  if until is some(time) { watch.limit = min(watch.limit, time - Clock.monotonic()) }
+  if until is some(time) { watch.limit_to(time - Clock.monotonic()) }
 
   wakeup = waiting.wait(watch, signals)
   if wakeup.closed.has(:stdin) { @notice_closing(:stdin) }

@@ -4,7 +4,7 @@ import ./caller { Caller, short_patience }
 import ./failure { Failure }
 import ./player { Player }
 import ./recording { Ending }
-import ./waiting { Watch }
+import ./waiting
 
 pub data Timing {
   settle: Duration,   // how long the caller has to be quiet before the player settles a doubt
@@ -68,7 +68,8 @@ fn pause(edit player: Player, edit caller: Caller, signals: SignalQueue, timing:
   allowed = if is_undecided { timing.settle } else { timing.timeout }
   left = allowed - (Clock.monotonic() - caller.last_activity)
   if left > 0s {
-    watch = Watch { ..caller.watch(true, player.awaited_closings()), limit: left }
+    var watch = caller.watch(true, player.awaited_closings())
+    watch.limit_to(left)
     caller.wake(waiting.wait(watch, signals))
   } else if is_undecided {
     player.settle()

@@ -31,6 +31,9 @@ pub data Watch {
   limit: Duration = forever,
 }
 
+// Shortens the wait to at most this long.
+pub fn Watch.limit_to(edit self, limit: Duration) { @limit = min(@limit, limit) }
+
 pub data Wakeup { signal: SignalKind?, closed: List<Stream> }
 
 // Waits for a signal, for anything in the watch, or for its time limit.

@@ -35,9 +35,9 @@ class Case(unittest.TestCase):
         with open(path) as file:
             return file.read().split("\n\n", 1)[1].splitlines()
 
-    def start(self, *args, **options):
+    def start(self, *args, wrapper=(), **options):
         options = {"stdin": PIPE, "stdout": PIPE, "stderr": PIPE, "bufsize": 0, **options}
-        process = subprocess.Popen([PROGRAM, *args], **options)
+        process = subprocess.Popen([*wrapper, PROGRAM, *args], **options)
         self.addCleanup(process.__exit__, None, None, None)
         self.addCleanup(process.kill)
         return process

@@ -4,10 +4,14 @@ import fcntl
 import os
 import signal
 import struct
+import sys
 import termios
 import unittest
 
 from harness import DIVERGED, PIPE, Case, both_modes
+
+IN_BACKGROUND = [sys.executable, "-c",
+                 "import subprocess, sys; sys.exit(subprocess.call(sys.argv[1:], process_group=0))"]
 
 
 class PipedCaller(Case):
@@ -119,6 +123,13 @@ class CallerWithTerminal(Case):
         self.expect(terminal, b"standin: the conversation diverged before any input\r\n")
         self.expect_exit(process, DIVERGED)
         self.assertEqual(termios.tcgetattr(terminal), self.modes)
+
+    def test_a_background_job_leaves_the_terminal_alone(self):
+        # As under `timeout` or `&`, where reading the terminal would stop the program.
+        for args in both_modes("sleep 0.1; echo done"):
+            process, terminal = self.start_on_terminal(args, b"for the shell\n", wrapper=IN_BACKGROUND)
+            self.expect(terminal, b"done\r\n")
+            self.expect_exit(process, 0)
 
     def test_pipes_on_request(self):
         for args in both_modes("test -t 1 || echo piped", "--pipes"):
