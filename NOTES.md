@@ -15,3 +15,33 @@
 4. Recording never hangs a conversation that would have finished without it.
 5. A recording is there whole or not at all.
 6. The stand-in gives me the helper's exact bytes, and ends with its exit status or fatal signal.
+
+## Other rules
+Choosing and replaying:
+- A helper is known by its file name. Its variables, working folder and files aren't recorded or matched.
+- Each replay reads every `.rec` file in the folder, and fails if one is damaged.
+- Replies that were due before a divergence are still given, as far as the remaining recordings agree.
+- Input beyond a recording's end is a divergence if it has arrived when the last replies are due. The stand-in doesn't wait to see whether any comes.
+- The end of input is accepted once all the input has come, even if the recording doesn't have it.
+- A signal or a closing that comes too early is a divergence once the caller has been quiet for the `--settle` time.
+- A signal that isn't in the recording is a divergence, and so is closing an output that the stand-in then has to write to.
+- Marks with the same label needn't match the same bytes. A reply repeats the latest.
+
+Recording:
+- The recorder reads the caller's input even if the helper never does, and replay then expects it. To avoid that, redirect the input from /dev/null both times.
+- stdout and stderr are in the order that the recorder saw them. For writes that are close together, that may not be the helper's order.
+- SIGTERM, SIGINT, SIGHUP, SIGQUIT, SIGUSR1, SIGUSR2 and SIGALRM are passed on and recorded. With pipes, one that's sent to the whole process group may reach the helper twice.
+- A stream that the helper closes is passed on 50 ms later, unless it has exited by then.
+- Output from processes that the helper leaves behind is relayed for 1 s after its exit.
+- Nothing is saved if the recorder is killed or the helper can't start, which exits with 127 or 126 as in a shell. A failed save exits with 125, and so does a helper's death by signal 16, 32 or 33.
+- The helper doesn't get variables whose names begin with `STET_`.
+- In both modes, if the caller has stopped the helper with a signal, output that it leaves unread for 2 s is dropped.
+
+Terminals:
+- Echo and line editing are part of the recorded output. Keys that are typed before the stand-in has started are echoed twice.
+- In a `via terminal` recording, CR and LF in the input match each other.
+- A caller with a terminal gets the `via terminal` recordings for its arguments, or the others if there are none.
+- A change of window size is passed on, but isn't recorded.
+- With `--pty` and no terminal, errors are part of stdout, and the end of input is a Ctrl-D every 250 ms.
+- With pipes, what the helper does on /dev/tty isn't recorded.
+- A background job doesn't read its terminal, and counts as having none.
