@@ -86,7 +86,12 @@ pub fn Track.ignores_input(self) -> Bool { @takes_more_input and @input.is_compl
 pub fn Track.hear(edit self, bytes: [u8]) -> Size {
   claim result <= bytes.size and @steps == old @steps and @passed == old @passed
   claim (old @input.heard + bytes).starts_with(@input.heard) and @cues_heard == old @cues_heard
-  claim if not @takes_more_input { @input.heard == old @input.heard + bytes[..result] }
+  claim if not @ignores_input() { @input.heard == old @input.heard + bytes[..result] }
+
+  // It refuses only a byte that strays from the recording.
+  claim if result < bytes.size {
+    matcher.progress(@input.pattern, @input.heard + [bytes[result]]) is none
+  }
 
   taken = @input.hear(bytes)
   if @ignores_input() { bytes.size } else { taken }
