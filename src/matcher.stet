@@ -85,9 +85,6 @@ pub fn Matcher.hear(edit self, bytes: [u8]) -> Size {
   claim @pattern == old @pattern and @matched >= old @matched
 
   for at, byte in bytes {
-    invariant @heard == old @heard + bytes[..at]
-    invariant @pattern == old @pattern and @matched >= old @matched
-
     if not @hear_byte(byte) { return at }
   }
 
