@@ -147,6 +147,57 @@ test "a reply repeats the details that this caller gave" {
   expect player.said() == "dbto do[exit 0]"
 }
 
+const first_id = "22222222-2222-2222-2222-222222222222"
+const second_id = "33333333-3333-3333-3333-333333333333"
+const storing = `stdin "put " <uuid as a> "\n"; stdout "stored\n"`
+const finding = storing + `; stdin "has " <uuid as a> "\n"; stdout "yes\n"; exit 0`
+const missing = storing + `; stdin "has " <uuid as b> "\n"; stdout "no\n"; exit 0`
+
+test "a caller that changes its ID doesn't get the reply" {
+  var player = player_of([finding])
+  expect player.answer("put {first_id}\nhas {second_id}\n") == "stored\n"
+  expect player.divergence == """
+    the conversation diverged at line 2, column 5 of the input
+      matched:  "put {first_id}\\nhas "
+      received: "{second_id}\\n"
+      expected: <uuid as a> "\\n" (1, where a is "{first_id}")
+    """
+}
+
+test "a caller that reuses an ID for something else doesn't get the reply" {
+  var player = player_of([missing])
+  expect player.answer("put {first_id}\nhas {first_id}\n") == "stored\n"
+  expect player.divergence is some(report)
+    and report.starts_with("the conversation diverged at line 2, column 40 of the input")
+    and report.ends_with("expected: <uuid as b> \"\\n\" (1, where a is \"{first_id}\")")
+}
+
+test "the IDs choose a recording" {
+  var same = player_of([finding, missing]), other = player_of([finding, missing])
+  expect same.answer("put {second_id}\nhas {second_id}\n") == "stored\nyes\n[exit 0]"
+  expect other.answer("put {second_id}\nhas {first_id}\n") == "stored\nno\n[exit 0]"
+}
+
+test "a date with one label is the same in each argument" {
+  lines = `arg <date as date1>; arg <date as date1>; stdout <date1> " " <date1>; exit 0`
+  var player = player_of([lines], ["2028-01-01", "2028-01-01"])
+  expect player.said() == "2028-01-01 2028-01-01[exit 0]"
+  expect player_of([lines], ["2028-01-01", "2029-02-02"]) fails Failure {
+    message: """
+      no recording has these arguments
+        received: ["2028-01-01", "2029-02-02"]
+        recorded: [<date as date1>, <date as date1>] (1, differs at argument 2)
+      """,
+    ..,
+  }
+}
+
+test "a time with one label may move on" {
+  turn = `stdin <time as t> "\n"; stdout "at " <t> "\n"`
+  var player = player_of(["{turn}; {turn}; exit 0"])
+  expect player.answer("09:30:00\n09:30:01\n") == "at 09:30:00\nat 09:30:01\n[exit 0]"
+}
+
 // A tiny alphabet makes generated recordings overlap.
 table Turn | is_input: Bool | byte: u8 {
   hear_a   | true           | 'a'
