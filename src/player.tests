@@ -279,3 +279,102 @@ test "with one recording, each reply comes exactly when it's due" (turns: Turns,
     if expected is some(all) { expect said == all }
   }
 }
+
+// A model of the rules for labels. Each kind has values that differ at the start and at the end.
+table Kind | values: [Str; 3] {
+  uuid
+    | [
+      "aaaaaaaa-0000-0000-0000-00000000000a",
+      "Aaaaaaaa-0000-0000-0000-00000000000a",
+      "aaaaaaaa-0000-0000-0000-00000000000b",
+    ]
+  date     | ["2027-01-06", "1027-01-06", "2027-01-07"]
+  time     | ["09:30:00", "19:30:00", "09:30:01"]
+}
+
+table Name  | suffix: Str {
+  a         | " as a"
+  b         | " as b"
+  unlabeled | ""
+}
+
+type Pick = Int where 0 <= it < 3
+
+// A detail that the caller gives, with the label that each of two recordings has for it.
+data Use { kind: Kind, pick: Pick, names: [Name; 2] }
+
+type Uses = List<Use> where it.size <= 6
+
+fn Use.value(self) -> Str { @kind.values[@pick] }
+
+fn can_both_be(earlier: Use, later: Use, which: Int) -> Bool {
+  names = [earlier.names[which], later.names[which]]
+  if earlier.kind != later.kind or names.has(:unlabeled) { return true }
+  match later.kind {
+    :uuid => (names[0] == names[1]) == (earlier.pick == later.pick)
+    :date => names[0] != names[1] or earlier.pick == later.pick
+    :time => true
+  }
+}
+
+// Returns how many of the details a recording accepts.
+fn accepted(uses: [Use], which: Int) -> Int {
+  for at, later in uses {
+    if not uses[..at].all(earlier => can_both_be(earlier, later, which)) { return at }
+  }
+
+  uses.size
+}
+
+// Each detail in the input has a line of its own, and is answered as soon as it's whole.
+fn recording_of(uses: [Use], argument_count: Int, which: Int) -> Text {
+  var lines = ""
+  for at, use in uses {
+    mark = "<number> \":\" <{use.kind.name}{use.names[which].suffix}>"
+    lines += if at < argument_count {
+      "arg {mark}; "
+    } else {
+      "stdin {mark}; stdout \".\"; stdin \"\\n\"; "
+    }
+  }
+
+  lines + "exit {which}"
+}
+
+// Returns the line and the column that a report names.
+fn place_in(report: Str) -> (Int, Int)? {
+  words = (try report.strip_prefix("the conversation diverged at line ")).words().list()
+  (try words[0].trim_suffix(",").to_int(), try words[2].to_int())
+}
+
+test "only details that fit their labels are answered, however they're split" (drawn: Uses) {
+  // With every kind in the draw, few would clash.
+  uses = if each(false, true) { drawn.map(use => Use { ..use, kind: :uuid }) } else { copy drawn }
+  argument_count = min(each(0, 1, 3), uses.size)
+  recordings = [0, 1].map(which => recording_of(uses, argument_count, which))
+  words = uses.map(use => "123:{use.value()}")
+  arguments = words[..argument_count]
+  furthest = max(accepted(uses, 0), accepted(uses, 1))
+  if furthest < argument_count {
+    expect player_of([recordings[0], recordings[1]], arguments) fails Failure { .. }
+    return
+  }
+
+  input = words[argument_count..].map(word => word + "\n").join("")
+  replies = ".".repeat(furthest - argument_count)
+  for size in [1, 7, 1000] {
+    var player = player_of([recordings[0], recordings[1]], arguments), said = player.said()
+    for chunk in input.bytes.chunks(size) { said += player.answer(chunk.utf8_lossy()) }
+
+    if furthest < uses.size {
+      expect said == replies
+      (line, column) = place_in(player.divergence else "") else panic("no divergence is shown")
+      expect line == furthest - argument_count + 1 and "123:".size < column <= words[furthest].size
+    } else {
+      // If both recordings are left, they disagree about the ending.
+      left = [0, 1].filter(which => accepted(uses, which) == uses.size)
+      expect said == if left is [only] { replies + "[exit {only}]" } else { replies }
+      expect player.divergence is none
+    }
+  }
+}
