@@ -15,6 +15,7 @@
 4. Recording never hangs a conversation that would have finished without it.
 5. A recording is there whole or not at all.
 6. The stand-in gives me the helper's exact bytes, and ends with its exit status or fatal signal.
+7. If I use the wrong ID, I never get the reply that was recorded for the right one, however my bytes are split.
 
 ## Other rules
 Choosing and replaying:
@@ -25,7 +26,9 @@ Choosing and replaying:
 - The end of input is accepted once all the input has come, even if the recording doesn't have it.
 - A signal or a closing that comes too early is a divergence once the caller has been quiet for the `--settle` time.
 - A signal that isn't in the recording is a divergence, and so is closing an output that the stand-in then has to write to.
-- Marks with the same label needn't match the same bytes. A reply repeats the latest.
+- A reply repeats the latest mark with its label, of whatever kind. Marks of different kinds don't restrict each other, even if they share a label.
+- UUIDs are compared as bytes, so the same one in upper case counts as another.
+- A changed UUID or date diverges at its first wrong byte, and a UUID that another label has at its last.
 
 Recording:
 - The recorder reads the caller's input even if the helper never does, and replay then expects it. To avoid that, redirect the input from /dev/null both times.

@@ -1,6 +1,7 @@
 // A recording that fits the conversation so far.
 import system
 import ./folder { Saved }
+import ./ids { Ids, Name }
 import ./marks { Label }
 import ./matcher { Matcher }
 import ./notation
@@ -19,17 +20,44 @@ pub type Candidate {
   ending: Ending,
   has_ended: Bool = false,
   details: Map<Label, Detail>,
+  ids: Ids,
+  awaited_ids: Deque<Slot>,  // those in the input that haven't arrived in full
 }
 
 // What a labeled mark matched. One in the input is kept as its place in the pattern, since it may
 // still be arriving.
 type Detail = argument(List<u8>) | input(start: Int, end: Int)
 
+// A mark that's held to its label, with its place among a pattern's symbols.
+type Slot { name: Name, start: Int, end: Int }
+
+// Finds the slots in a pattern, a piece at a time.
+type SlotFinder { slots: Deque<Slot> = Deque(), size: Int = 0 }
+
+fn SlotFinder.add(edit self, piece: Piece) {
+  start = @size
+  @size += piece.symbol_count()
+  if piece is :mark(mark, some(label)) and ids.is_binding(mark) {
+    @slots.push_back(Slot { name: Name { mark, label }, start, end: @size })
+  }
+}
+
 // Returns the position of the first argument that doesn't fit, or that only one side has.
 pub fn find_misfit(recorded: [List<Piece>], arguments: [Text]) -> Int? {
+  var given = Ids.new()
+  admit_arguments(edit given, recorded, arguments)
+}
+
+// Takes note of the arguments' IDs, up to the first misfit, and returns its position.
+fn admit_arguments(edit given: Ids, recorded: [List<Piece>], arguments: [Text]) -> Int? {
   for at in 0..max(recorded.size, arguments.size) {
     if at == recorded.size or at == arguments.size { return at }
-    if match_argument(recorded[at], arguments[at]) is none { return at }
+    matched = match_argument(recorded[at], arguments[at]) else return at
+    var finder = SlotFinder {}
+    for piece in recorded[at] { finder.add(piece) }
+    for slot in finder.slots {
+      if not given.admit(slot.name, matched.bytes_for(slot.start, slot.end)) { return at }
+    }
   }
 
   none
@@ -58,12 +86,23 @@ fn details_in(recorded: [List<Piece>], arguments: [Text]) -> Map<Label, Detail> 
 }
 
 pub fn Candidate.new(take saved: Saved, arguments: [Text]) -> Candidate {
+  var given = Ids.new(), finder = SlotFinder {}
+  if admit_arguments(edit given, saved.recording.arguments, arguments) is not none {
+    panic("a candidate's arguments fit")
+  }
+
+  for step in saved.recording.steps {
+    if step is :input(piece) { finder.add(piece) }
+  }
+
   var candidate = Candidate {
     name: take saved.name,
     track: Track.new(take saved.recording.steps),
     owed: Owed.new(),
     details: details_in(saved.recording.arguments, arguments),
     ending: saved.recording.ending,
+    ids: given,
+    awaited_ids: take finder.slots,
   }
 
   candidate.collect_replies()
@@ -72,9 +111,53 @@ pub fn Candidate.new(take saved: Saved, arguments: [Text]) -> Candidate {
 
 // Returns how many of the bytes agree with the recording.
 pub fn Candidate.hear(edit self, bytes: [u8]) -> Int {
-  taken = @track.hear(bytes)
+  // The track never hears the whole of a wrong ID, so it can't release what follows one.
+  var taken = 0
+  while taken < bytes.size {
+    rest = bytes[taken..]
+    heard = @track.hear(rest[..@allowance(rest)])
+    if heard == 0 { break }
+    taken += heard
+    @admit_arrived_id()
+  }
+
   @collect_replies()
   taken
+}
+
+// Returns how many of the bytes can't pass either end of the next ID, or make that a wrong one.
+fn Candidate.allowance(self, bytes: [u8]) -> Int {
+  slot = @awaited_ids.first() else return bytes.size
+  matched = @track.input.matched
+  if matched < slot.start { return min(bytes.size, slot.start - matched) }
+
+  var size = min(bytes.size, slot.end - matched)
+  while @rival(bytes[..size]) is not none { size -= 1 }
+  size
+}
+
+// Returns the name whose ID rules out going on with these bytes, if an ID is arriving.
+fn Candidate.rival(self, bytes: [u8]) -> Name? {
+  slot = try @awaited_ids.first()
+  input = @track.input
+  if input.matched < slot.start { return none }
+  @ids.rival(slot.name, concat([input.bytes_for(slot.start, input.matched), bytes]))
+}
+
+fn Candidate.admit_arrived_id(edit self) {
+  if @awaited_ids.first() is some(slot) and slot.end == @track.input.matched {
+    if not @ids.admit(slot.name, @track.input.bytes_for(slot.start, slot.end)) {
+      panic("a wrong ID is refused before its last byte")
+    }
+
+    @awaited_ids.pop_front()
+  }
+}
+
+// Says which earlier ID rules out this byte, if one does.
+pub fn Candidate.objection(self, byte: u8) -> Text? {
+  name = try @rival([byte])
+  "{name.label} is {quoting.quote(@ids.given[name])}"
 }
 
 pub fn Candidate.notice(edit self, cue: Cue) {

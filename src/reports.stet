@@ -20,7 +20,7 @@ pub fn unknown_arguments(saved: [Saved], arguments: [Text]) -> Text {
 }
 
 pub fn wrong_input(candidates: [Candidate], unexpected: [u8]) -> Text {
-  diverged(candidates, quote(first_line(unexpected)))
+  diverged(candidates, quote(first_line(unexpected)), unexpected.first())
 }
 
 pub fn wrong_cue(candidates: [Candidate], cue: Cue) -> Text {
@@ -31,8 +31,17 @@ pub fn silence(candidates: [Candidate], time: Duration) -> Text {
   diverged(candidates, "nothing for {time}")
 }
 
-fn diverged(candidates: [Candidate], received: Str) -> Text {
-  lines = candidates.map(one => "expected: {one.expectation()} ({one.name})")
+fn diverged(candidates: [Candidate], received: Str, refused: u8? = none) -> Text {
+  lines = candidates.map(one => {
+    why = if refused is some(byte) and one.objection(byte) is some(id) {
+      ", where {id}"
+    } else {
+      ""
+    }
+
+    "expected: {one.expectation()} ({one.name}{why})"
+  })
+
   "the conversation diverged {place(candidates)}\n  received: {received}{listed(lines)}"
 }
 
