@@ -34,6 +34,37 @@ test "other kinds, and parts of longer numbers, are left alone" {
   expect marked(lines, [:date, :uuid]) == lines
 }
 
+const token = "123e4567-e89b-12d3-a456-426614174000"
+
+test "a UUID that the helper said first is left as it is, but a date isn't" {
+  lines = """
+    stdout "{token} 2027-01-06\\n"
+    stdin  "{token} 2027-01-06 00000000-1111-2222-3333-abcdefabcdef\\n"
+    stdout "{token} ok\\n"
+    exit 0
+    """
+  expect marked(lines, [:date, :uuid]) == """
+    stdout "{token} 2027-01-06\\n"
+    stdin  "{token} " <date as date1> " " <uuid as uuid2> "\\n"
+    stdout "{token} ok\\n"
+    exit 0
+    """
+}
+
+test "the helper's UUID counts in another case, or next to a digit" {
+  said = each(token.upper_ascii(), "7{token}", "{token}7")
+  lines = "stderr \"{said}\"\nstdin  \"{token}\"\nexit 0"
+  expect marked(lines, [:uuid]) == lines
+}
+
+test "a UUID is marked everywhere that the caller said it, or nowhere" {
+  split = "stdin  \"{token[..9]}\"\nstdout \".\"\nstdin  \"{token[9..]}\\n\"\n"
+  other = each(split, "stdin  \"7{token}\\n\"\n")
+  whole = "stdin  \"{token}\\n\"\n"
+  lines = each(whole + other, other + whole) + "exit 0"
+  expect marked(lines, [:uuid]) == lines
+}
+
 table Word   | text: Str {
   date       | "2027-01-06"
   other_date | "1999-12-31"

@@ -49,6 +49,19 @@ class Record(Case):
                          (0, new_id + b" done on 2031-12-25\n", b""))
         self.assertEqual(self.call(*replay, "today", input=new_id + b"\n")[0], DIVERGED)
 
+    def test_a_uuid_from_the_helper_has_to_come_back(self):
+        token, other = b"123e4567-e89b-12d3-a456-426614174000\n", b"00000000-1111-2222-3333-abcdefabcdef\n"
+        record, replay = both_modes('cat token; read id; grep -q $id token && echo ok', "--vary=uuid")
+        with open("token", "wb") as file:
+            file.write(token)
+        for args, sent, status, reply in [
+                (record, token, 0, b"ok\n"), (replay, token, 0, b"ok\n"), (replay, other, DIVERGED, b"")]:
+            process = self.start(*args)
+            self.expect(process.stdout, token)
+            process.stdin.write(sent)
+            self.expect_exit(process, status)
+            self.assertEqual(process.stdout.read(), reply)
+
     def test_a_fatal_signal(self):
         for name in ["SEGV", "KILL", "PIPE"]:
             for args in both_modes(f"ulimit -c 0; echo x; kill -{name} $$"):
