@@ -1,6 +1,7 @@
 import ./folder { Saved }
 import ./notation
 import ./player { Player }
+import ./recording { Stream }
 
 fn marked(lines: Str, kinds: [Kind]) -> Text {
   header = "standin recording 1\nhelper \"h\"\n"
@@ -90,4 +91,50 @@ test "a marked recording still replays the original conversation" (
   player.hear(input)
   while player.next_act() is some(:write(_, bytes)) { said.extend(bytes) }
   expect said == output.bytes and player.divergence is none
+}
+
+type Digit = Int where 0 <= it < 3
+
+// One side says a UUID. If it's interrupted, something comes on another stream halfway through.
+// In the replay, the caller may say a new one in its place.
+data Mention { stream: Stream, id: Digit, is_interrupted: Bool, is_renewed: Bool }
+
+type Mentions = List<Mention> where it.size <= 6
+
+fn line_for(id: Digit, is_renewed: Bool) -> Text {
+  "{id}{if is_renewed { "f" } else { "0" }}{token[2..]}\n"
+}
+
+// The model: only a UUID that's the caller's own, and was always whole, may change, and it has to
+// change everywhere.
+fn is_used_rightly(mentions: [Mention], id: Digit) -> Bool {
+  all = mentions.filter(mention => mention.id == id)
+  callers = all.filter(mention => mention.stream is :stdin)
+  callers.all(mention => not mention.is_renewed)
+    or (all[0].stream is :stdin
+      and callers.all(mention => mention.is_renewed and not mention.is_interrupted))
+}
+
+fn step_on(stream: Stream, text: Str) -> Step {
+  if Sink.of(stream) is some(sink) { :output(sink, text.bytes) } else { :input(:exact(text.bytes)) }
+}
+
+test "a marked recording accepts just the callers that use each UUID rightly" (mentions: Mentions) {
+  var steps = List<Step>(), input = ""
+  for mention in mentions {
+    line = line_for(mention.id, false)
+    add_step(edit steps, step_on(mention.stream, line[..20]))
+    if mention.is_interrupted {
+      add_step(edit steps, step_on(if mention.stream is :stdout { :stderr } else { :stdout }, "."))
+    }
+
+    add_step(edit steps, step_on(mention.stream, line[20..]))
+    if mention.stream is :stdin { input += line_for(mention.id, mention.is_renewed) }
+  }
+
+  var recording = Recording { helper: "h", steps, ending: :exited(0) }
+  mark_details(edit recording, [:uuid])
+  var player = Player.new([Saved { name: "r", recording }], [])
+  player.hear(input)
+  expect (player.divergence is none) == mentions.all(one => is_used_rightly(mentions, one.id))
 }
