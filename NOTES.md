@@ -1,6 +1,10 @@
 # Notes
 
 ## Open questions about the spec
+- **May a UUID mark match a UUID that the recording spells out?** Today it may, since only marks are
+  compared with each other. So a caller that sends the helper's UUID in place of one of its own
+  isn't caught. Refusing that would break older `--vary uuid` recordings, which have a mark where
+  the caller sent the helper's UUID back.
 - **What if the same call was recorded twice, with different answers?** A helper with state can do
   that. Picking one would be a guess, so replay fails and names both recordings. Tests that need
   both answers use a folder for each.
@@ -32,6 +36,8 @@ Choosing and replaying:
 
 Recording:
 - The recorder reads the caller's input even if the helper never does, and replay then expects it. To avoid that, redirect the input from /dev/null both times.
+- For `--vary uuid`, the helper has said a UUID if it wrote it on either output, in either case, even inside a longer number.
+- A UUID that the caller said with output in the middle of it, or next to a digit, can't be marked there. So it's left unmarked everywhere.
 - stdout and stderr are in the order that the recorder saw them. For writes that are close together, that may not be the helper's order.
 - SIGTERM, SIGINT, SIGHUP, SIGQUIT, SIGUSR1, SIGUSR2 and SIGALRM are passed on and recorded. With pipes, one that's sent to the whole process group may reach the helper twice.
 - A stream that the helper closes is passed on 50 ms later, unless it has exited by then.
