@@ -20,11 +20,13 @@
 5. A recording is there whole or not at all.
 6. The stand-in gives me the helper's exact bytes, and ends with its exit status or fatal signal.
 7. If I use the wrong ID, I never get the reply that was recorded for the right one, however my bytes are split.
+8. A call that's recorded as having no input never takes a byte of my input, and never waits for it.
 
 ## Other rules
 Choosing and replaying:
 - A helper is known by its file name. Its variables, working folder and files aren't recorded or matched.
 - Each replay reads every `.rec` file in the folder, and fails if one is damaged.
+- Whether a call's recordings disagree about `no input` is judged after the arguments and the terminal have narrowed them. So a caller with a terminal still gets a `via terminal` recording in preference to a `no input` one.
 - Replies that were due before a divergence are still given, as far as the remaining recordings agree.
 - Input beyond a recording's end is a divergence if it has arrived when the last replies are due. The stand-in doesn't wait to see whether any comes.
 - The end of input is accepted once all the input has come, even if the recording doesn't have it.
@@ -35,7 +37,7 @@ Choosing and replaying:
 - A changed UUID or date diverges at its first wrong byte, and a UUID that another label has at its last.
 
 Recording:
-- The recorder reads the caller's input even if the helper never does, and replay then expects it. To avoid that, redirect the input from /dev/null both times.
+- With `--no-input`, the helper's input is a pipe that has already ended.
 - For `--vary uuid`, the helper has said a UUID if it wrote it on either output, in either case, even inside a longer number.
 - A UUID that the caller said with output in the middle of it, or next to a digit, can't be marked there. So it's left unmarked everywhere.
 - stdout and stderr are in the order that the recorder saw them. For writes that are close together, that may not be the helper's order.

@@ -30,7 +30,8 @@ pub type Caller {
   pub readonly pipes: List<Sink>,
   closed: Set<Stream> = Set(),  // A sink that's in here may still have output to deliver.
   has_input_ended: Bool = false,
-  pub readonly is_raw: Bool = false,  // whether we've taken over its terminal
+  pub readonly keeps_input: Bool = false,  // whether its input is for someone else
+  pub readonly is_raw: Bool = false,       // whether we've taken over its terminal
   typed_ahead: List<u8> = [],
   was_resized: Bool = false,
   cues: List<Cue> = [],  // those that haven't been taken yet
@@ -106,10 +107,18 @@ pub fn Caller.take_resize(edit self) -> Bool { replace(edit @was_resized, false)
 
 pub fn Caller.has_merged_outputs(self) -> Bool { @destinations.size == 1 }
 
-pub fn Caller.is_talking(self) -> Bool { not @has_input_ended and not @closed.has(:stdin) }
+// From now on, its input is neither read nor waited for. It isn't closed either, since whoever is
+// writing to it would have had until the helper's exit.
+pub fn Caller.leave_input(edit self) { @keeps_input = true }
+
+pub fn Caller.is_talking(self) -> Bool {
+  not @keeps_input and not @has_input_ended and not @closed.has(:stdin)
+}
 
 // Returns the input that has arrived. Its end is returned once.
 pub fn Caller.read(edit self) -> Arrival {
+  claim if old @keeps_input { result is :nothing and Net.read_some never called }
+
   if not @is_talking() or @is_in_background() { return :nothing }
 
   if not @typed_ahead.is_empty() { return :bytes(replace(edit @typed_ahead, [])) }
@@ -184,6 +193,8 @@ pub fn Caller.take_cues(edit self) -> List<Cue> { replace(edit @cues, []) }
 
 // Says what to wait for: room for queued output, input if `reads`, and the closing of `watched`.
 pub fn Caller.watch(self, reads: Bool, watched: [Sink]) -> Watch {
+  claim if @keeps_input { result.readable.is_empty() }
+
   var watch = Watch {}
   if reads and @is_talking() {
     if @is_in_background() {

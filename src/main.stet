@@ -31,9 +31,12 @@ type Command =
 data RecordOptions {
   pty: Bool,              // give the helper a pseudo-terminal, even if the caller has no terminal
   pipes: Bool,            // give the helper pipes, even if the caller has a terminal
+  no_input: Bool,         // give the helper pipes and an empty input, and never read the caller's
   vary: List<vary.Kind>,  // mark each such detail in the arguments and input as changing
   name: Name?,            // save it as NAME.rec, replacing any such recording
-} where not (pty and pipes), "choose --pty or --pipes, and not both"
+}
+  where not (pty and pipes), "choose --pty or --pipes, and not both",
+    not (pty and no_input), "choose --no-input or --pty, and not both"
 
 type Name = Text
   where not it.is_empty() and not it.starts_with(".") and not it.has('/'),
@@ -90,19 +93,21 @@ fn with_caller<E>(talk: fn(edit Caller, sockets.SignalQueue) -> Ending fails E) 
   })
 }
 
-table link_for(has_terminal: Bool, wants_pipes: Bool, wants_pty: Bool) -> Link {
-  _    | true | _    => :pipes
-  true | _    | _    => :terminal
-  _    | _    | true => :pty
-  _    | _    | _    => :pipes
+table link_for(has_terminal: Bool, wants_pipes: Bool, wants_pty: Bool, no_input: Bool) -> Link {
+  _    | _    | _    | true => :no_input
+  _    | true | _    | _    => :pipes
+  true | _    | _    | _    => :terminal
+  _    | _    | true | _    => :pty
+  _    | _    | _    | _    => :pipes
 }
 
 fn run_record(place: Path, call: Call, options: RecordOptions) -> Ending {
   io.make_folders(place)
   with_caller((edit caller, signals) => {
-    link = link_for(caller.has_terminal(), options.pipes, options.pty)
+    link = link_for(caller.has_terminal(), options.pipes, options.pty, options.no_input)
+    if link is :no_input { caller.leave_input() }
     start = match link {
-      :pipes => helper.piped()
+      :pipes | :no_input => helper.piped()
       :pty => helper.on_new_terminal()
       :terminal => helper.on_copy_of_terminal(
         caller.make_raw(),
@@ -136,6 +141,7 @@ fn run_replay(place: Path, call: Call, options: ReplayOptions) -> Ending {
     }
 
     var player = Player.new(saved, call.arguments, caller.has_terminal())
+    if not player.has_input { caller.leave_input() }
     if player.uses_terminal { _ = caller.make_raw() }
     timing = replay.Timing { settle: options.settle, timeout: options.timeout else forever }
     replay.play(edit player, edit caller, signals, timing)

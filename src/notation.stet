@@ -16,7 +16,12 @@ pub fn write(recording: Recording) -> Text {
   var text = "{first_line}\n"
   add_line(edit text, "helper", quote(system.raw_name_bytes(recording.helper)))
   for argument in recording.arguments { add_line(edit text, "arg", pieces_text(argument)) }
-  if recording.link is not :pipes { add_line(edit text, "via", recording.link.name) }
+  match recording.link {
+    :pipes => {}
+    :no_input => text.add("no input\n")
+    :pty | :terminal => add_line(edit text, "via", recording.link.name)
+  }
+
   text.add("\n")
 
   for at, step in recording.steps {
@@ -104,6 +109,8 @@ type Draft {
   helper: Text? = none,
   arguments: List<List<Piece>> = [],
   link: Link = :pipes,
+  has_no_input_line: Bool = false,
+  has_input_line: Bool = false,  // one that can't go with `no input`
   steps: List<Step> = [],
   ending: Ending? = none,
   order: OrderCheck = OrderCheck {},
@@ -149,7 +156,12 @@ fn Draft.add(edit self, line: [u8]) {
       @helper = parse_helper(rest)
     }
     "arg" => @add_argument(rest)
-    "via" => @link = Link.from_name(rest) else fail Problem { text: "unknown kind of connection" }
+    "via" => @link = parse_link(rest)
+    "no" => {
+      check(rest == "input", "expected `no input`")
+      @has_no_input_line = true
+      @link = :no_input
+    }
     "stdin" if rest == "..." => @add_step(:more_input)
     "stdin" => for piece in take parse_pieces(rest) { @add_step(:input(piece)) }
     "stdout" => @add_output(:stdout, rest)
@@ -160,6 +172,16 @@ fn Draft.add(edit self, line: [u8]) {
     "killed" => @end(:killed(parse_signal(rest)))
     else => fail Problem { text: "unknown word {quote(keyword.first_bytes(40))}" }
   }
+
+  // The lines count, and not just the steps, since `stdin ""` and `via pipes` leave no trace.
+  if keyword is "via" | "stdin" or @steps.last() is some(:close(:stdin) | :cue(:close(:stdin))) {
+    @has_input_line = true
+  }
+
+  check(
+    not (@has_no_input_line and @has_input_line),
+    "`no input` can't go with `via`, or with a line about stdin",
+  )
 }
 
 fn Draft.add_step(edit self, take step: Step) {
@@ -248,6 +270,11 @@ fn Draft.add_output(edit self, sink: Sink, text: Str) {
 fn parse_helper(text: Str) -> Text {
   [:quoted(name)] = parse_tokens(text) else fail Problem { text: "expected one name in quotes" }
   system.decode_file_name(name)
+}
+
+fn parse_link(text: Str) -> Link {
+  if Link.from_name(text) is some(link) and link is not :no_input { return link }
+  fail Problem { text: "unknown kind of connection" }
 }
 
 fn parse_cue(text: Str) -> Cue {

@@ -38,9 +38,14 @@ test "comments, indentation and CR LF are ignored" {
   expect parse("# A note.\n" + sample.replace("\n", "\r\n  ")) == parse(sample)
 }
 
+fn is_about_input(step: Step) -> Bool {
+  step is :input(_) | :more_input | :close(:stdin) | :cue(:close(:stdin))
+}
+
 test "any conversation reads back" (steps: List<Step>, link: Link, ending: Ending) {
   var joined = List<Step>(), order = OrderCheck {}
   for step in steps + [:input(:exact("\n".bytes))] {
+    if link is :no_input and is_about_input(step) { continue }
     if order.admit(step) is none { add_step(edit joined, step) }
   }
 
@@ -100,6 +105,27 @@ test "steps that can't be played are refused" {
   expect problem_with("caller closes stdin\nstdin \"a\"") == "4: that stream is already closed"
   expect problem_with("close stderr\nstderr \"a\"") == "4: that stream is already closed"
   expect problem_with("stdin <day>").starts_with("3: expected one of the marks <date>, ")
+}
+
+test "`no input` goes after the arguments, and rules out each line about input" {
+  text = "standin recording 1\nhelper \"h\"\narg    \"a\"\nno input\n\nclose  stdout\nexit 0\n"
+  expect parse(text).link == :no_input and write(parse(text)) == text
+  expect problem_with("no output") == "3: expected `no input`"
+  expect problem_with("via no_input") == "3: unknown kind of connection"
+
+  line = each(
+    "via pipes",
+    "via pty",
+    "via terminal",
+    `stdin "a"`,
+    `stdin ""`,
+    "stdin <date>",
+    "stdin ...",
+    "close stdin",
+    "caller closes stdin",
+  )
+  expect problem_with(each("no input\n{line}", "{line}\nno input"))
+    == "4: `no input` can't go with `via`, or with a line about stdin"
 }
 
 test "a reply can repeat a labeled mark, but only one above it" {

@@ -11,6 +11,7 @@ import ./reports
 pub type Player {
   candidates: List<Candidate>,
   pub readonly uses_terminal: Bool,
+  pub readonly has_input: Bool,
   // The report, once the conversation can't go on. The candidates are then those that got furthest.
   pub readonly divergence: Text? = none,
 } where not candidates.is_empty()
@@ -28,20 +29,25 @@ pub fn Player.new(
 
   saved.retain(one => fits(one, arguments))
   uses_terminal = has_terminal and saved.any(one => one.recording.link is :terminal)
-  var candidates = List<Candidate>()
-  for one in take saved {
-    if (one.recording.link is :terminal) == uses_terminal {
-      candidates.push(
-        Candidate.new(if uses_terminal { with_enter_as_newline(one) } else { one }, arguments)
-      )
-    }
-  }
-
-  if candidates.is_empty() {
+  saved.retain(one => (one.recording.link is :terminal) == uses_terminal)
+  if saved.is_empty() {
     fail Failure { message: "this call was recorded on a terminal, but the caller has none now" }
   }
 
-  Player { candidates, uses_terminal }
+  // Only the input could tell these apart, and it may not be ours to read.
+  has_input = saved.any(one => one.recording.link is not :no_input)
+  if has_input and saved.any(one => one.recording.link is :no_input) {
+    fail Failure { message: reports.mixed_input(saved) }
+  }
+
+  var candidates = List<Candidate>()
+  for one in take saved {
+    candidates.push(
+      Candidate.new(if uses_terminal { with_enter_as_newline(one) } else { one }, arguments)
+    )
+  }
+
+  Player { candidates, uses_terminal, has_input }
 }
 
 fn with_enter_as_newline(take saved: Saved) -> Saved {

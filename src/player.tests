@@ -136,6 +136,23 @@ test "a terminal's recording is for a terminal, where Enter is either CR or LF" 
   expect player_of([typed]) fails Failure { .. }
 }
 
+test "the recordings that a replay starts with have to agree about `no input`" {
+  deaf = "no input; exit 0"
+  expect player_of([deaf, "exit 0", deaf], has_terminal: each(false, true)) fails Failure {
+    message: """
+      the recordings of this call disagree about whether it has input
+        with `no input`: 1, 3
+        without it:      2
+      """,
+    ..,
+  }
+
+  expect not player_of([deaf, `arg "a"; exit 0`], has_terminal: each(false, true)).has_input
+  expect player_of([deaf, `arg "a"; exit 0`], ["a"]).has_input
+  expect not player_of([deaf, "via terminal; exit 0"]).has_input
+  expect player_of([deaf, "via terminal; exit 0"], has_terminal: true).has_input
+}
+
 test "a reply repeats the details that this caller gave" {
   lines =
     `arg <word as host> ":" <number as port>; stdin "#" <number as id> "\n"; stdout <id> "@" <port>`

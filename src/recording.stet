@@ -54,6 +54,7 @@ pub type Ending = exited(u8) | killed(SignalKind)
 // How the helper was connected.
 pub type Link =
   | pipes
+  | no_input  // It had pipes, but its input was empty, and the caller's was left alone.
   | pty       // It had a pseudo-terminal, but the caller used plain streams.
   | terminal  // It had a pseudo-terminal, which stood for the caller's own.
 

@@ -31,7 +31,13 @@ type Relay {
 }
 
 pub fn run(take helper: Helper, edit caller: Caller, signals: SignalQueue) -> (List<Step>, Ending) {
+  // A caller that keeps its input never loses a byte of it, whatever the helper does.
+  claim if old caller.keeps_input {
+    every Caller.read returned arrival { arrival is :nothing }
+  }
+
   var relay = Relay { helper }
+  if caller.keeps_input { relay.helper.close(:stdin) }
   loop {
     // Output comes before input, since what's there already can't be a reply to it.
     relay.pass_cues(edit caller)

@@ -17,6 +17,9 @@ pub fn play(
   signals: SignalQueue,
   timing: Timing,
 ) -> Ending {
+  // A caller that keeps its input never loses a byte of it, however the replay goes.
+  claim if old caller.keeps_input { Net.read_some never called }
+
   loop {
     listen(edit player, edit caller)
     ending = perform(edit player, edit caller)

@@ -19,6 +19,14 @@ pub fn unknown_arguments(saved: [Saved], arguments: [Text]) -> Text {
   "no recording has these arguments\n  received: [{received}]{listed(lines)}"
 }
 
+pub fn mixed_input(saved: [Saved]) -> Text {
+  deaf = saved.filter_map(one => if one.recording.link is :no_input { one.name } else { none })
+  others = saved.filter_map(one => if one.recording.link is :no_input { none } else { one.name })
+  "the recordings of this call disagree about whether it has input\n"
+    + "  with `no input`: {deaf.join(", ")}\n"
+    + "  without it:      {others.join(", ")}"
+}
+
 pub fn wrong_input(candidates: [Candidate], unexpected: [u8]) -> Text {
   diverged(candidates, quote(first_line(unexpected)), unexpected.first())
 }
