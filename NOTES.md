@@ -5,12 +5,6 @@
   compared with each other. So a caller that sends the helper's UUID in place of one of its own
   isn't caught. Refusing that would break older `--vary uuid` recordings, which have a mark where
   the caller sent the helper's UUID back.
-- **What if the same call was recorded twice, with different answers?** A helper with state can do
-  that. Picking one would be a guess, so replay fails and names both recordings. Tests that need
-  both answers use a folder for each.
-- **What if one recording replies where another, so far the same, waits for more input?** Nothing
-  but time can tell them apart. The stand-in waits for the caller to go quiet, and then follows the
-  one that replies. If more input comes after all, it fails and doesn't change its mind.
 
 ## Rules that must always hold
 1. I never get a reply before I've sent all the input that came before it in the recording.
@@ -26,6 +20,8 @@
 Choosing and replaying:
 - A helper is known by its file name. Its variables, working folder and files aren't recorded or matched.
 - Each replay reads every `.rec` file in the folder, and fails if one is damaged.
+- If the same call was recorded twice with different answers, replay fails and names both recordings. Tests that need both answers use a folder for each.
+- If one recording replies where another, so far the same, waits for more input, the stand-in waits for the caller to go quiet, and then follows the one that replies. If more input comes after all, it fails and doesn't change its mind.
 - Whether a call's recordings disagree about `no input` is judged after the arguments and the terminal have narrowed them. So a caller with a terminal still gets a `via terminal` recording in preference to a `no input` one.
 - Replies that were due before a divergence are still given, as far as the remaining recordings agree.
 - Input beyond a recording's end is a divergence if it has arrived when the last replies are due. The stand-in doesn't wait to see whether any comes.
