@@ -97,10 +97,11 @@ pub fn Player.next_act(edit self) -> Act? {
   // A conversation that has diverged never ends as if it had matched.
   claim if old @divergence is not none { result is none or result is some(:write(_, _)) }
 
-  act = try @agreed_act()
-  if @divergence is not none and act is not :write(_, _) { return none }
-  for edit one in @candidates { one.owed.cross_off(act) }
-  act
+  loop {
+    act = try @agreed_act()
+    for edit one in @candidates { one.owed.cross_off(act) }
+    if @divergence is none or act is :write(_, _) { return act }
+  }
 }
 
 fn Player.agreed_act(self) -> Act? {

@@ -74,6 +74,11 @@ test "a divergence is shown, after the replies that were due before it" {
   expect player.answer("dd\n") == ""
 }
 
+test "a closing doesn't hold back a reply that was due before a divergence" {
+  var player = player_of([`close stderr; stdin "a"; stdout "A"; stdin "b"; exit 0`])
+  expect player.answer("ax") == "A" and player.divergence is not none
+}
+
 test "too much input, or too little, is a divergence" {
   var long = player_of([adding]), short = player_of([adding])
   expect long.answer("hi\nadd\nmore") == "> > 3"
