@@ -5,6 +5,10 @@
   compared with each other. So a caller that sends the helper's UUID in place of one of its own
   isn't caught. Refusing that would break older `--vary uuid` recordings, which have a mark where
   the caller sent the helper's UUID back.
+- **Should the end of input ever count as too early?** Today it does, so a caller that closes its
+  input where the recording has a signal fails, and doesn't hang. But suppose that a helper leaves
+  over 64 KB unread until it gets a signal. The recorder may then see the end only after that signal,
+  while the stand-in sees it at once. Such a caller needs a `--settle` that's longer than its pause.
 
 ## Rules that must always hold
 1. I never get a reply before I've sent all the input that came before it in the recording.
@@ -25,8 +29,8 @@ Choosing and replaying:
 - Whether a call's recordings disagree about `no input` is judged after the arguments and the terminal have narrowed them. So a caller with a terminal still gets a `via terminal` recording in preference to a `no input` one.
 - Replies that were due before a divergence are still given, as far as the remaining recordings agree.
 - Input beyond a recording's end is a divergence if it has arrived when the last replies are due. The stand-in doesn't wait to see whether any comes.
-- The end of input is accepted once all the input has come, even if the recording doesn't have it.
-- A signal or a closing that comes too early is a divergence once the caller has been quiet for the `--settle` time.
+- The end of input is accepted once all the input has come, even if the recording doesn't have it, unless it's too early.
+- A signal or a closing that comes too early is a divergence once the caller has been quiet for the `--settle` time. The end of input can't be too early for a recording that lacks it and has `stdin ...` or `close stdin`, since the recorder couldn't have seen it.
 - A signal that isn't in the recording is a divergence, and so is closing an output that the stand-in then has to write to.
 - A reply repeats the latest mark with its label, of whatever kind. Marks of different kinds don't restrict each other, even if they share a label.
 - UUIDs are compared as bytes, so the same one in upper case counts as another.

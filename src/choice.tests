@@ -103,6 +103,8 @@ fn Option.agrees_to(self, deed: Deed) -> Bool {
 }
 
 fn Option.is_early(self, cue: Cue, cues: [Cue]) -> Bool {
+  is_deaf = @script.lines.any(line => line is :hear_any | :close_input)
+  if cue is :close(:stdin) and is_deaf and not @script.lines.has(:input_ends) { return false }
   if @passed > @script.lines.size { return false }
   times(@script.lines[..@passed], cue) < cues.count(one => one == cue)
 }

@@ -132,6 +132,22 @@ test "a signal has to be in the recording, and in its place" {
   expect other.divergence is some(report) and report.contains("received: caller sends SIGINT")
 }
 
+test "the end of input can't be early if the helper had stopped listening" {
+  deaf = each(`caller sends SIGTERM; stdin ...`, `close stdin; caller sends SIGTERM`)
+  var player = player_of([`stdin "a"; ` + deaf + "; killed SIGTERM"])
+  var listening = player_of([`stdin "a"; caller sends SIGTERM; killed SIGTERM`])
+  player.hear("a")
+  player.notice(:close(:stdin))
+  _ = player.said()
+  expect player.answer_silence() == "" and player.divergence is none
+  player.notice(:signal(:term))
+  expect player.said() == "[killed SIGTERM]"
+
+  listening.hear("a")
+  listening.notice(:close(:stdin))
+  expect listening.answer_silence() == "" and listening.divergence is not none
+}
+
 test "a terminal's recording is for a terminal, where Enter is either CR or LF" {
   typed = `via terminal; stdin "a\r"; stdout "typed"; exit 0`
   piped = `stdin "a\r"; stdout "piped"; exit 0`

@@ -109,7 +109,16 @@ pub fn Track.notice(edit self, cue: Cue) {
 }
 
 // Returns a cue that the caller has given, but that the recording hasn't reached.
-pub fn Track.early_cue(self) -> Cue? { @cues_heard.first_where(cue => @is_ahead_in(cue)) }
+pub fn Track.early_cue(self) -> Cue? {
+  @cues_heard.first_where(cue => @is_ahead_in(cue) and not @was_hidden(cue))
+}
+
+// The recorder can't see the end of an input that the helper has stopped listening to.
+fn Track.was_hidden(self, cue: Cue) -> Bool {
+  cue is :close(:stdin)
+    and (@takes_more_input or @steps.has(:close(:stdin)))
+    and not @steps.has(:cue(cue))
+}
 
 fn Track.is_ahead_in(self, cue: Cue) -> Bool {
   @cues_passed.count(each => each == cue) < @cues_heard.count(each => each == cue)

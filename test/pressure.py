@@ -73,6 +73,17 @@ class Pressure(Case):
             process.terminate()
             self.expect_exit(process, -signal.SIGTERM)
 
+    def test_a_caller_stops_a_helper_that_never_reads(self):
+        with open("in", "wb") as file:
+            file.write(lines(MEGABYTE))
+        for args in both_modes("echo up; exec sleep 100"):
+            with open("in") as source:
+                process = self.start(*args, stdin=source)
+            self.expect(process.stdout, b"up\n")
+            self.expect_quiet(process.stderr, 1)
+            process.terminate()
+            self.expect_exit(process, -signal.SIGTERM)
+
     def test_a_signal_gets_through_a_flood(self):
         # Slow enough to keep the recording small, but never waiting for a reader.
         for args in both_modes("echo up >&2; while :; do echo y; done"):
