@@ -42,7 +42,7 @@ Recording:
 - A UUID that the caller said with output in the middle of it, or next to a digit, can't be marked there. So it's left unmarked everywhere.
 - stdout and stderr are in the order that the recorder saw them. For writes that are close together, that may not be the helper's order.
 - SIGTERM, SIGINT, SIGHUP, SIGQUIT, SIGUSR1, SIGUSR2 and SIGALRM are passed on and recorded. With pipes, one that's sent to the whole process group may reach the helper twice.
-- A stream that the helper closes is passed on 50 ms later, unless it has exited by then.
+- A stream that the helper closes is passed on 50 ms later, unless it has exited by then. After the exit, if the caller leaves one output unread for 2 s, the other is closed. If that's stderr, a failed save shows only in the exit status and `STANDIN_LOG`.
 - Output from processes that the helper leaves behind is relayed for 1 s after its exit.
 - Nothing is saved if the recorder is killed or the helper can't start, which exits with 127 or 126 as in a shell. A failed save exits with 125, and so does a helper's death by signal 16, 32 or 33.
 - The helper doesn't get variables whose names begin with `STET_`.

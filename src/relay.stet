@@ -5,7 +5,7 @@
 // reader does.
 import exec
 import sockets { SignalQueue }
-import ./caller { Caller }
+import ./caller { Caller, short_patience }
 import ./helper { Helper }
 import ./recording { Cue, Ending, Sink, Step, Stream, add_step }
 import ./waiting { chunk_bytes }
@@ -52,11 +52,8 @@ pub fn run(take helper: Helper, edit caller: Caller, signals: SignalQueue) -> (L
   relay.stop_listening(edit caller)
   relay.pass_last_output(edit caller, signals)
   ending = relay.helper.wait_for_ending()
-  loop {
-    caller.deliver(signals, caller.patience(ending))
-    if not caller.has_cues() { return (take relay.steps, ending) }
-    relay.pass_cues(edit caller)
-  }
+  relay.deliver(edit caller, signals, ending)
+  (take relay.steps, ending)
 }
 
 fn Relay.note(edit self, take step: Step) { add_step(edit @steps, step) }
@@ -165,6 +162,32 @@ fn Relay.pass_last_output(edit self, edit caller: Caller, signals: SignalQueue) 
   for sink in sinks {
     for _ in 0..last_reads {
       if not @pass_output(edit caller, sink) { break }
+    }
+  }
+}
+
+fn Relay.deliver(edit self, edit caller: Caller, signals: SignalQueue, ending: Ending) {
+  loop {
+    caller.deliver(signals, short_patience)
+    if caller.has_cues() {
+      @pass_cues(edit caller)
+    } else if sinks.all(sink => caller.has_room(sink))
+        or caller.patience(ending) <= short_patience {
+      return
+    } else {
+      @close_finished_outputs(edit caller)
+    }
+  }
+}
+
+// A caller that isn't reading one output may be waiting for the end of the other. Without our
+// queues, the helper would have closed that and then waited for room, in place of exiting.
+fn Relay.close_finished_outputs(edit self, edit caller: Caller) {
+  for sink in sinks {
+    if caller.has_room(sink) and @closings.any(closing => closing.0 == sink) {
+      @closings.retain(closing => closing.0 != sink)
+      @note(:close(sink))
+      caller.close(sink)
     }
   }
 }

@@ -58,6 +58,15 @@ class Pressure(Case):
             self.expect_exit(process, 0)
             self.expect(process.stdout, b"0" * 63000)
 
+    def test_the_caller_waits_for_the_end_of_one_output_while_the_other_is_full(self):
+        for script, closed, full in [("exec head -c 100000 /dev/zero 2>&-", "stderr", "stdout"),
+                                     ("exec head -c 100000 /dev/zero >&2", "stdout", "stderr")]:
+            for args in both_modes(script):
+                process = self.start(*args)
+                self.expect_end(getattr(process, closed))
+                self.expect(getattr(process, full), bytes(100000))
+                self.expect_exit(process, 0)
+
     def test_a_slow_reader_gets_the_last_output(self):
         for args in both_modes("head -c 150000 /dev/zero"):
             process = self.start(*args)
