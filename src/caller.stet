@@ -20,6 +20,9 @@ pub const short_patience = 2s
 // Nothing tells a running job that it has been brought to the foreground, so it looks this often.
 const background_check_interval = 250ms
 
+// How long the last output may be stuck before its pipe is repacked.
+const repack_interval = 500ms
+
 // A place that output goes to. With 2>&1, both sinks share one, which keeps their bytes in order.
 type Destination { sinks: List<Sink>, outlet: Outlet, is_open: Bool = true }
 
@@ -62,15 +65,19 @@ fn standard_stream(which: exec.Stream) -> ConnId {
   }
 }
 
+fn path_of(sink: Sink) -> Path {
+  if sink is :stdout { "/proc/self/fd/1" } else { "/proc/self/fd/2" }
+}
+
 // Without /proc they're taken to be apart, which only affects their order when one is full.
 fn outputs_are_shared() -> Bool {
-  io.is_same_file("/proc/self/fd/1", "/proc/self/fd/2") catch _ { false }
+  io.is_same_file(path_of(:stdout), path_of(:stderr)) catch _ { false }
 }
 
 fn piped_sinks() -> List<Sink> {
   var sinks = List<Sink>()
-  if is_pipe("/proc/self/fd/1") { sinks.push(:stdout) }
-  if is_pipe("/proc/self/fd/2") { sinks.push(:stderr) }
+  if is_pipe(path_of(:stdout)) { sinks.push(:stdout) }
+  if is_pipe(path_of(:stderr)) { sinks.push(:stderr) }
   sinks
 }
 
@@ -252,7 +259,19 @@ pub fn Caller.deliver(edit self, signals: SignalQueue, patience: Duration) {
     left = patience - (Clock.monotonic() - @last_activity)
     if left <= 0s { return }
     var watch = @watch(@is_raw, [])
-    watch.limit_to(left)
+    watch.limit_to(min(left, repack_interval))
     if not watch.writable.is_empty() { @wake(waiting.wait(watch, signals)) }
+    if Clock.monotonic() - @last_activity >= repack_interval { @repack() }
+  }
+}
+
+// A caller may wait for the exit before it reads, if the helper's own writes fitted in the pipe.
+fn Caller.repack(edit self) {
+  for at in 0..@destinations.size {
+    sink = @destinations[at].sinks[0]
+    edit outlet = @destinations[at].outlet
+    if @pipes.has(sink) and outlet.nearly_fits() and outlet.repack(path_of(sink)) is :broken {
+      @hang_up(at)
+    }
   }
 }

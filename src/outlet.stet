@@ -1,5 +1,6 @@
 // A stream that's written to without ever waiting. What it has no room for is queued.
 import net { ConnId }
+import ./pipe
 
 pub type Flushed = idle | progressed | broken
 
@@ -8,6 +9,12 @@ pub type Flushed = idle | progressed | broken
 // could fill the pipe with half-empty pages, and hang a caller that reads only after the exit. So
 // each page is finished by a write of its own.
 const page_bytes = 4096
+
+// Once the reader has taken some, we can't know where the pages begin. So a part of the first page
+// may be wasted, and up to a page among the rest.
+const max_waste_bytes = 2 * page_bytes
+
+const usual_pipe_bytes = 16 * page_bytes
 
 pub type Outlet {
   pub readonly conn: ConnId,
@@ -47,4 +54,16 @@ pub fn Outlet.flush(edit self) -> Flushed {
   }
 
   flushed
+}
+
+// Whether we've written enough to fill a pipe, and the rest might fit if it wasted no room.
+pub fn Outlet.nearly_fits(self) -> Bool {
+  0 < @backlog() <= max_waste_bytes
+    and Net.bytes_written(@conn) >= usual_pipe_bytes - max_waste_bytes
+}
+
+// Takes back what's unread in its pipe, which is at `path`, and writes that again as whole pages.
+pub fn Outlet.repack(edit self, path: Path) -> Flushed {
+  self = Outlet { conn: @conn, queue: concat([pipe.take_unread(path), @queue[@sent..]]) }
+  @flush()
 }

@@ -1,5 +1,6 @@
 #!/usr/bin/env python3
 """Conversations that fill every pipe, and would deadlock a relay that ever waited on one."""
+import fcntl
 import os
 import random
 import signal
@@ -57,6 +58,22 @@ class Pressure(Case):
             process = self.start(*args)
             self.expect_exit(process, 0)
             self.expect(process.stdout, b"0" * 63000)
+
+    def test_output_that_fits_a_used_pipe_still_fits(self):
+        # Each write has pages of its own, so taking the first makes room for all the rest.
+        for room in [65536, 131072]:
+            data = lines(2 * room)[:3000 + room]
+            for name, part in [("first", data[:3000]), ("rest", data[3000:])]:
+                with open(name, "wb") as file:
+                    file.write(part)
+            for args in both_modes("read go; cat first rest", "--name", "full"):
+                process = self.start(*args)
+                fcntl.fcntl(process.stdout, fcntl.F_SETPIPE_SZ, room)
+                process.stdin.write(b"\n")
+                time.sleep(0.7)
+                self.expect(process.stdout, data[:3000])
+                self.expect_exit(process, 0)
+                self.assertTrue(process.stdout.read() == data[3000:])
 
     def test_the_caller_waits_for_the_end_of_one_output_while_the_other_is_full(self):
         for script, closed, full in [("exec head -c 100000 /dev/zero 2>&-", "stderr", "stdout"),
