@@ -251,6 +251,9 @@ pub fn Caller.patience(self, ending: Ending) -> Duration {
 // Delivers the queued output. Returns early if there's a cue to take, or if none of it is read for
 // `patience`.
 pub fn Caller.deliver(edit self, signals: SignalQueue, patience: Duration) {
+  claim @keeps_input == old @keeps_input
+  claim if old @keeps_input { waiting.read_arrived never called }
+
   @last_activity = Clock.monotonic()
   while @cues.is_empty() and @destinations.any(destination => destination.outlet.backlog() > 0) {
     // A caller that's stuck writing to us would never get around to reading.

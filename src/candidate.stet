@@ -5,9 +5,9 @@ import ./ids { Ids, Name }
 import ./marks { Label }
 import ./matcher { Matcher }
 import ./notation
-import ./owed { Owed }
+import ./owed { Act, Owed, written }
 import ./quoting
-import ./recording { Cue, Ending, Piece }
+import ./recording { Cue, Ending, Piece, Sink, Step }
 import ./track { Track }
 
 // How much of a long line a report shows.
@@ -16,12 +16,49 @@ pub const excerpt_bytes = 60
 pub type Candidate {
   pub readonly name: Text,
   pub readonly track: Track,
-  pub owed: Owed,
-  ending: Ending,
+  pub readonly owed: Owed,
+  pub readonly ending: Ending,
   has_ended: Bool = false,
   details: Map<Label, Detail>,
   ids: Ids,
   awaited_ids: Deque<Slot>,  // those in the input that haven't arrived in full
+  // The steps that the track has passed, with the bytes that were written in place of each repeat.
+  pub readonly released: ProofOnly<List<Step>> = proof_only([]),
+  pub readonly crossed_off: ProofOnly<List<Act>> = proof_only([]),
+}
+  claim @released.size == @track.passed and fill_in(@released, @track.steps)
+  // Each released byte is either crossed off or still owed, in order, and no other is.
+  claim every sink: Sink {
+    written(@crossed_off, sink) + written(@owed.all(), sink) == output_of(@released, sink)
+  }
+  claim every act in @owed.all() { is_reached(act, @released, @has_ended, @ending) }
+  claim @track.is_finished() or not @has_ended
+
+// Whether these are the first of `steps`, except that each repeat has become output.
+pub spec fn fill_in(released: [Step], steps: [Step]) -> Bool {
+  released.size <= steps.size and every at, step in released {
+    if steps[at] is :repeat(sink, _) {
+      step is :output(own, _) and own == sink
+    } else {
+      step == steps[at]
+    }
+  }
+}
+
+pub spec fn output_of(steps: [Step], sink: Sink) -> [u8] {
+  steps.flat_map(step => output_in(step, sink))
+}
+
+spec fn output_in(step: Step, sink: Sink) -> [u8] {
+  if step is :output(own, bytes) and own == sink { bytes } else { [] }
+}
+
+spec fn is_reached(act: Act, released: [Step], has_ended: Bool, ending: Ending) -> Bool {
+  match act {
+    :write(_, _) => true
+    :close(stream) => released.has(:close(stream))
+    :end(own) => has_ended and own == ending
+  }
 }
 
 // What a labeled mark matched. One in the input is kept as its place in the pattern, since it may
@@ -86,6 +123,10 @@ fn details_in(recorded: [List<Piece>], arguments: [Text]) -> Map<Label, Detail> 
 }
 
 pub fn Candidate.new(take saved: Saved, arguments: [Text]) -> Candidate {
+  claim result.track.steps == old saved.recording.steps
+    and result.ending == old saved.recording.ending
+  claim result.crossed_off.is_empty()
+
   var given = Ids.new(), finder = SlotFinder {}
   if admit_arguments(edit given, saved.recording.arguments, arguments) is not none {
     panic("a candidate's arguments fit")
@@ -111,6 +152,8 @@ pub fn Candidate.new(take saved: Saved, arguments: [Text]) -> Candidate {
 
 // Returns how many of the bytes agree with the recording.
 pub fn Candidate.hear(edit self, bytes: [u8]) -> Int {
+  claim @crossed_off == old @crossed_off
+
   // The track never hears the whole of a wrong ID, so it can't release what follows one.
   var taken = 0
   while taken < bytes.size {
@@ -161,30 +204,70 @@ pub fn Candidate.objection(self, byte: u8) -> Text? {
 }
 
 pub fn Candidate.notice(edit self, cue: Cue) {
+  claim @crossed_off == old @crossed_off
+
   @track.notice(cue)
   @collect_replies()
 }
 
+pub fn Candidate.cross_off(edit self, act: Act) {
+  proved require @owed.has_next(act)
+  claim @crossed_off == old @crossed_off + [act]
+  claim @track == old @track and @released == old @released
+
+  // A stream is closed only once the recording has closed it, or has ended.
+  claim if act is :close(stream) { @released.has(:close(stream)) or @track.is_finished() }
+
+  // The ending is the recorded one, and it comes after every step and every byte.
+  claim if act is :end(ending) { @has_played_out(ending) }
+
+  @owed.cross_off(act)
+  @crossed_off = proof_only(@crossed_off + [act])
+}
+
+pub spec fn Candidate.has_played_out(self, ending: Ending) -> Bool {
+  ending == @ending
+    and @track.is_finished()
+    and every sink: Sink { written(@crossed_off, sink) == output_of(@released, sink) }
+}
+
 fn Candidate.collect_replies(edit self) {
-  while @track.advance() is some(at) {
-    match @track.steps[at] {
-      :output(sink, bytes) => @owed.add_write(sink, bytes)
-      :repeat(sink, label) => match @details[label] {
-        :argument(bytes) => @owed.add_write(sink, bytes)
-        :input(start, end) => @owed.add_write(sink, @track.input.bytes_for(start, end))
-      }
-      :close(stream) => @owed.add_close(stream)
-      :input(piece) => if piece is :mark(_, some(label)) {
-        @details[label] = :input(@track.input_passed - piece.symbol_count(), @track.input_passed)
-      }
-      :more_input | :cue(_) => {}
-    }
-  }
+  claim @crossed_off == old @crossed_off and @track.steps == old @track.steps
+
+  while @pass_step() {}
 
   if @track.is_finished() and not @has_ended {
     @owed.add_end(@ending)
     @has_ended = true
   }
+}
+
+// Returns false if the track has no step to release.
+fn Candidate.pass_step(edit self) -> Bool {
+  claim @crossed_off == old @crossed_off and @track.steps == old @track.steps
+
+  at = @track.advance() else return false
+  spec var filled = @track.steps[at]
+  match @track.steps[at] {
+    :output(sink, bytes) => @owed.add_write(sink, bytes)
+    :repeat(sink, label) => {
+      bytes = match @details[label] {
+        :argument(given) => given[..]
+        :input(start, end) => @track.input.bytes_for(start, end)
+      }
+
+      @owed.add_write(sink, bytes)
+      spec filled = Step.output(sink, bytes)
+    }
+    :close(stream) => @owed.add_close(stream)
+    :input(piece) => if piece is :mark(_, some(label)) {
+      @details[label] = :input(@track.input_passed - piece.symbol_count(), @track.input_passed)
+    }
+    :more_input | :cue(_) => {}
+  }
+
+  @released = proof_only(@released + [filled])
+  true
 }
 
 // Returns a cue that the caller gave while this recording was waiting for something else.

@@ -6,24 +6,93 @@ import ./recording { Ending, Sink, Stream }
 
 pub type Act = write(Sink, List<u8>) | close(Stream) | end(Ending)
 
+pub spec fn Act.bytes_on(self, sink: Sink) -> [u8] {
+  if self is :write(own, bytes) and own == sink { bytes } else { [] }
+}
+
+// All that these acts write to one output.
+pub spec fn written(acts: [Act], sink: Sink) -> [u8] { acts.flat_map(act => act.bytes_on(sink)) }
+
+// Whether this is the whole act, or the start of it if it's a write.
+pub spec fn Act.is_part_of(self, whole: Act) -> Bool {
+  :write(sink, bytes) = self else return self == whole
+  whole is :write(own_sink, own) and own_sink == sink and bytes.is_prefix_of(own)
+}
+
 // Writes are kept small, so that removing the start of one is cheap.
 const max_write_bytes = 65536
 
 pub type Owed { acts: Deque<Act> = Deque() }
+  // Nothing follows an ending.
+  claim every at in 0..@acts.size - 1 { @acts.items()[at] is not :end(_) }
 
-pub fn Owed.new() -> Owed { Owed {} }
+pub spec fn Owed.all(self) -> [Act] { @acts.items() }
+
+// Whether nothing on the act's stream has to come before it.
+pub spec fn Owed.has_next(self, act: Act) -> Bool {
+  match act {
+    :write(sink, _) => @position(sink) is some(at) and act.is_part_of(@all()[at])
+    :close(stream) => @position(stream) is some(at) and (@all()[at] == act or @all()[at] is :end(_))
+    :end(_) => @all().first() == act
+  }
+}
+
+pub spec fn Owed.has_end(self) -> Bool {
+  any act in @all() { act is :end(_) }
+}
+
+spec fn Owed.position(self, stream: Stream) -> Int? {
+  @all().find_where(act => act.concerns(stream))
+}
+
+pub fn Owed.new() -> Owed {
+  claim result.all().is_empty()
+
+  Owed {}
+}
 
 pub fn Owed.is_empty(self) -> Bool { @acts.is_empty() }
 
 pub fn Owed.first(self) -> read Act? { @acts.first() }
 
 pub fn Owed.add_write(edit self, sink: Sink, bytes: [u8]) {
-  for chunk in bytes.chunks(max_write_bytes) { @acts.push_back(:write(sink, copy chunk)) }
+  proved require not @has_end()
+  claim every other: Sink {
+    written(@all(), other)
+      == written((old self).all(), other) + if other == sink { bytes } else { [] }
+  }
+
+  claim every act in @all() { act is :write(_, _) or (old self).all().has(act) }
+
+  var start = 0
+  while start < bytes.size {
+    invariant 0 <= start <= bytes.size
+    invariant every other: Sink {
+      written(@all(), other)
+        == written((old self).all(), other) + if other == sink { bytes[..start] } else { [] }
+    }
+
+    invariant every act in @all() { act is :write(_, _) or (old self).all().has(act) }
+
+    chunk = bytes[start..].first_items(max_write_bytes)
+    @acts.push_back(:write(sink, copy chunk))
+    start += chunk.size
+  }
 }
 
-pub fn Owed.add_close(edit self, stream: Stream) { @acts.push_back(:close(stream)) }
+pub fn Owed.add_close(edit self, stream: Stream) {
+  proved require not @has_end()
+  claim @all() == (old self).all() + [Act.close(stream)]
 
-pub fn Owed.add_end(edit self, ending: Ending) { @acts.push_back(:end(ending)) }
+  @acts.push_back(:close(stream))
+}
+
+pub fn Owed.add_end(edit self, ending: Ending) {
+  proved require not @has_end()
+  claim @all() == (old self).all() + [Act.end(ending)]
+
+  @acts.push_back(:end(ending))
+}
 
 fn Act.concerns(self, stream: Stream) -> Bool {
   match self {
@@ -34,6 +103,8 @@ fn Act.concerns(self, stream: Stream) -> Bool {
 }
 
 fn Owed.find(self, stream: Stream) -> Int? {
+  claim result == @position(stream)
+
   for at, act in @acts {
     if act.concerns(stream) { return at }
   }
@@ -43,6 +114,8 @@ fn Owed.find(self, stream: Stream) -> Int? {
 
 // Returns as much of `proposed` as this recording would do next too, if there's any.
 pub fn Owed.common_part(self, proposed: Act) -> Act? {
+  claim if result is some(act) { act.is_part_of(proposed) and @has_next(act) }
+
   match proposed {
     :write(sink, bytes) => {
       :write(_, own) = @acts[try @find(sink)] else return none
@@ -56,6 +129,8 @@ pub fn Owed.common_part(self, proposed: Act) -> Act? {
 }
 
 fn common_size(a: [u8], b: [u8]) -> Int {
+  claim 0 <= result <= min(a.size, b.size) and a[..result] == b[..result]
+
   var size = 0
   while size < a.size and size < b.size and a[size] == b[size] { size += 1 }
   size
@@ -63,17 +138,62 @@ fn common_size(a: [u8], b: [u8]) -> Int {
 
 // Crosses off an act that `common_part` has accepted in full.
 pub fn Owed.cross_off(edit self, done: Act) {
+  proved require @has_next(done)
+
+  // Just its bytes go, from the front of their stream.
+  claim every sink: Sink {
+    written((old self).all(), sink) == done.bytes_on(sink) + written(@all(), sink)
+  }
+
+  claim every act in @all() { act is :write(_, _) or (old self).all().has(act) }
+  claim if done is :end(_) { @all().is_empty() }
+
   match done {
     :write(sink, bytes) => {
       at = @find(sink) else panic("the write was owed")
-      if edit @acts[at] is :write(_, own) and own.size > bytes.size {
-        return own.remove_range(0, bytes.size)
+      spec before = @all()
+      prove every other: Sink {
+        written(before, other)
+          == written(before[..at], other)
+            + before[at].bytes_on(other)
+            + written(before[at + 1..], other)
+      } by {
+        written_around(before, at, other)
       }
 
-      @remove(at)
+      proof nothing_written(before[..at], sink)
+      if edit @acts[at] is :write(_, own) and own.size > bytes.size {
+        own.remove_range(0, bytes.size)
+        prove @all()[..at] == before[..at] and @all()[at + 1..] == before[at + 1..]
+        prove every other: Sink {
+          written(@all(), other)
+            == written(before[..at], other)
+              + @all()[at].bytes_on(other)
+              + written(before[at + 1..], other)
+        } by {
+          written_around(@all(), at, other)
+        }
+
+        prove every other: Sink {
+          before[at].bytes_on(other) == done.bytes_on(other) + @all()[at].bytes_on(other)
+        }
+      } else {
+        @remove(at)
+        prove before[at] == done
+      }
     }
     :close(stream) => {
       at = @find(stream) else panic("the close was owed")
+      spec before = @all()
+      prove every other: Sink {
+        written(before, other)
+          == written(before[..at], other)
+            + before[at].bytes_on(other)
+            + written(before[at + 1..], other)
+      } by {
+        written_around(before, at, other)
+      }
+
       if @acts[at] is :close(_) { @remove(at) }
     }
     :end(_) => @acts.clear()
@@ -81,7 +201,23 @@ pub fn Owed.cross_off(edit self, done: Act) {
 }
 
 fn Owed.remove(edit self, at: Int) {
+  require 0 <= at < @acts.size
+  claim @all() == (old self).all()[..at] + (old self).all()[at + 1..]
+
   if at == 0 { @acts.pop_front() } else { @acts.remove(at) }
+}
+
+proof fn written_around(acts: [Act], at: Int, sink: Sink) {
+  require 0 <= at < acts.size
+  claim written(acts, sink)
+    == written(acts[..at], sink) + acts[at].bytes_on(sink) + written(acts[at + 1..], sink)
+
+  prove acts == acts[..at] + [acts[at]] + acts[at + 1..]
+}
+
+proof fn nothing_written(acts: [Act], sink: Sink) {
+  require every act in acts { not act.concerns(sink) }
+  claim written(acts, sink).is_empty()
 }
 
 test "each stream is compared by itself" {

@@ -1,12 +1,13 @@
 // Plays the helper's part from several recordings at once. It drops each one as the caller departs
 // from it, and does only what all of the remaining ones agree on.
-import ./candidate { Candidate }
+import ./candidate { Candidate, output_of }
 import ./failure { Failure }
 import ./folder { Saved }
 import ./keyboard
-import ./owed { Act }
+import ./owed { Act, written }
 import ./recording { Cue, Sink }
 import ./reports
+import ./track
 
 pub type Player {
   candidates: List<Candidate>,
@@ -14,7 +15,23 @@ pub type Player {
   pub readonly has_input: Bool,
   // The report, once the conversation can't go on. The candidates are then those that got furthest.
   pub readonly divergence: Text? = none,
+  // All the acts that it has come to. After a divergence, only the writes are handed out.
+  acts: ProofOnly<List<Act>> = proof_only([]),
 } where not candidates.is_empty()
+  claim every one in @candidates { one.crossed_off == @acts }
+
+// On each output, all that has been handed out is the start of what every remaining recording says
+// in its first steps, and the caller has done its whole part in those steps.
+pub proof fn replies_were_due(player: Player, at: Int, sink: Sink) {
+  require 0 <= at < player.candidates.size
+
+  spec one = player.candidates[at]
+  claim written(player.acts, sink).is_prefix_of(output_of(one.released, sink))
+  claim candidate.fill_in(one.released, one.track.steps)
+  claim one.track.has_received(one.track.steps[..one.released.size])
+
+  track.passed_steps_were_received(one.track)
+}
 
 // Starts with those of the helper's recordings whose arguments fit. A terminal's recordings are
 // only for a caller that has a terminal, and if there are any, it gets no others.
@@ -97,14 +114,51 @@ pub fn Player.next_act(edit self) -> Act? {
   // A conversation that has diverged never ends as if it had matched.
   claim if old @divergence is not none { result is none or result is some(:write(_, _)) }
 
+  // Each byte that it hands out is counted, and no other is.
+  claim every sink: Sink {
+    written(@acts, sink)
+      == written(old @acts, sink) + if result is some(act) { act.bytes_on(sink) } else { [] }
+  }
+
+  // It closes a stream only once every remaining recording has closed it, or has ended.
+  claim if result is some(:close(stream)) {
+    every one in @candidates { one.released.has(:close(stream)) or one.track.is_finished() }
+  }
+
+  // It ends as every remaining recording does, after all their steps and all their bytes.
+  claim if result is some(:end(ending)) {
+    every one in @candidates { one.has_played_out(ending) }
+  }
+
   loop {
+    invariant every sink: Sink { written(@acts, sink) == written(old @acts, sink) }
+
     act = try @agreed_act()
-    for edit one in @candidates { one.owed.cross_off(act) }
+    @cross_off(act)
     if @divergence is none or act is :write(_, _) { return act }
   }
 }
 
+fn Player.cross_off(edit self, act: Act) {
+  proved require every one in @candidates { one.owed.has_next(act) }
+  claim @acts == old @acts + [act] and @divergence == old @divergence
+  claim if act is :close(stream) {
+    every one in @candidates { one.released.has(:close(stream)) or one.track.is_finished() }
+  }
+
+  claim if act is :end(ending) {
+    every one in @candidates { one.has_played_out(ending) }
+  }
+
+  for edit one in @candidates { one.cross_off(act) }
+  @acts = proof_only(@acts + [act])
+}
+
 fn Player.agreed_act(self) -> Act? {
+  claim if result is some(act) {
+    every one in @candidates { one.owed.has_next(act) }
+  }
+
   for one in @candidates {
     if one.owed.first() is some(proposed) and @common_part(proposed) is some(act) { return act }
   }
@@ -113,8 +167,17 @@ fn Player.agreed_act(self) -> Act? {
 }
 
 fn Player.common_part(self, proposed: Act) -> Act? {
+  claim if result is some(act) {
+    every one in @candidates { one.owed.has_next(act) }
+  }
+
   var act = copy proposed
-  for one in @candidates { act = try one.owed.common_part(act) }
+  for at, one in @candidates {
+    invariant every earlier in @candidates[..at] { earlier.owed.has_next(act) }
+
+    act = try one.owed.common_part(act)
+  }
+
   act
 }
 

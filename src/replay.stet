@@ -2,6 +2,7 @@
 import sockets { SignalQueue }
 import ./caller { Caller, short_patience }
 import ./failure { Failure }
+import ./pipe
 import ./player { Player }
 import ./recording { Ending }
 import ./waiting
@@ -18,7 +19,8 @@ pub fn play(
   timing: Timing,
 ) -> Ending {
   // A caller that keeps its input never loses a byte of it, however the replay goes.
-  claim if old caller.keeps_input { Net.read_some never called }
+  claim if old caller.keeps_input { waiting.read_arrived never called }
+  claim never uses Net.read except [waiting.read_arrived, pipe.take_unread]
 
   loop {
     listen(edit player, edit caller)

@@ -32,7 +32,7 @@ spec fn cues_of(steps: [Step]) -> [Cue] {
 spec fn count_of(cues: [Cue], cue: Cue) -> Int { cues.count(each => each == cue) }
 
 // Whether the caller has sent all the input that's in `steps`, and done all their cues.
-spec fn Track.has_received(self, steps: [Step]) -> Bool {
+pub spec fn Track.has_received(self, steps: [Step]) -> Bool {
   begins_with(@input.heard, input_of(steps))
     and every cue: Cue { count_of(cues_of(steps), cue) <= count_of(@cues_heard, cue) }
 }
@@ -46,7 +46,7 @@ proof fn input_only_grows(steps: [Step], count: Int) {
   if count < steps.size { input_only_grows(steps[..steps.size - 1], count) }
 }
 
-proof fn passed_steps_were_received(track: Track) {
+pub proof fn passed_steps_were_received(track: Track) {
   claim track.has_received(track.steps[..track.passed])
 
   input_only_grows(track.steps, track.passed)
