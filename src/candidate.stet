@@ -25,7 +25,10 @@ pub type Candidate {
   // The steps that the track has passed, with the bytes that were written in place of each repeat.
   pub readonly released: ProofOnly<List<Step>> = proof_only([]),
   pub readonly crossed_off: ProofOnly<List<Act>> = proof_only([]),
+  pub readonly taken: ProofOnly<List<u8>> = proof_only([]),  // all the input that agreed with it
 }
+  claim @track.has_heard(@taken)
+  claim every method { @track.steps == old @track.steps and @ending == old @ending }
   claim @released.size == @track.passed and fill_in(@released, @track.steps)
   // Each released byte is either crossed off or still owed, in order, and no other is.
   claim every sink: Sink {
@@ -126,6 +129,8 @@ pub fn Candidate.new(take saved: Saved, arguments: [Text]) -> Candidate {
   claim result.track.steps == old saved.recording.steps
     and result.ending == old saved.recording.ending
   claim result.crossed_off.is_empty()
+    and result.taken.is_empty()
+    and result.track.cues_heard.is_empty()
 
   var given = Ids.new(), finder = SlotFinder {}
   if admit_arguments(edit given, saved.recording.arguments, arguments) is not none {
@@ -152,20 +157,33 @@ pub fn Candidate.new(take saved: Saved, arguments: [Text]) -> Candidate {
 
 // Returns how many of the bytes agree with the recording.
 pub fn Candidate.hear(edit self, bytes: [u8]) -> Int {
-  claim @crossed_off == old @crossed_off
+  claim 0 <= result <= bytes.size and @taken == old @taken + bytes[..result]
+  claim @crossed_off == old @crossed_off and @track.cues_heard == old @track.cues_heard
 
   // The track never hears the whole of a wrong ID, so it can't release what follows one.
   var taken = 0
   while taken < bytes.size {
-    rest = bytes[taken..]
-    heard = @track.hear(rest[..@allowance(rest)])
+    invariant 0 <= taken <= bytes.size and @taken == old @taken + bytes[..taken]
+
+    heard = @hear_stretch(bytes[taken..])
     if heard == 0 { break }
     taken += heard
-    @admit_arrived_id()
   }
 
   @collect_replies()
   taken
+}
+
+// Hears as far as the next start or end of an ID.
+fn Candidate.hear_stretch(edit self, bytes: [u8]) -> Size {
+  claim result <= bytes.size and @taken == old @taken + bytes[..result]
+  claim @crossed_off == old @crossed_off and @track.cues_heard == old @track.cues_heard
+  claim @track.steps == old @track.steps
+
+  heard = @track.hear(bytes[..@allowance(bytes)])
+  @taken = proof_only(@taken + bytes[..heard])
+  @admit_arrived_id()
+  heard
 }
 
 // Returns how many of the bytes can't pass either end of the next ID, or make that a wrong one.
@@ -204,7 +222,8 @@ pub fn Candidate.objection(self, byte: u8) -> Text? {
 }
 
 pub fn Candidate.notice(edit self, cue: Cue) {
-  claim @crossed_off == old @crossed_off
+  claim @track.cues_heard == old @track.cues_heard + [cue]
+  claim @crossed_off == old @crossed_off and @taken == old @taken
 
   @track.notice(cue)
   @collect_replies()
@@ -213,7 +232,7 @@ pub fn Candidate.notice(edit self, cue: Cue) {
 pub fn Candidate.cross_off(edit self, act: Act) {
   proved require @owed.has_next(act)
   claim @crossed_off == old @crossed_off + [act]
-  claim @track == old @track and @released == old @released
+  claim @track == old @track and @released == old @released and @taken == old @taken
 
   // A stream is closed only once the recording has closed it, or has ended.
   claim if act is :close(stream) { @released.has(:close(stream)) or @track.is_finished() }
@@ -231,8 +250,15 @@ pub spec fn Candidate.has_played_out(self, ending: Ending) -> Bool {
     and every sink: Sink { written(@crossed_off, sink) == output_of(@released, sink) }
 }
 
+spec fn Candidate.has_same_past_as(self, other: Candidate) -> Bool {
+  @track.steps == other.track.steps
+    and @crossed_off == other.crossed_off
+    and @taken == other.taken
+    and @track.cues_heard == other.track.cues_heard
+}
+
 fn Candidate.collect_replies(edit self) {
-  claim @crossed_off == old @crossed_off and @track.steps == old @track.steps
+  claim @has_same_past_as(old self)
 
   while @pass_step() {}
 
@@ -244,7 +270,7 @@ fn Candidate.collect_replies(edit self) {
 
 // Returns false if the track has no step to release.
 fn Candidate.pass_step(edit self) -> Bool {
-  claim @crossed_off == old @crossed_off and @track.steps == old @track.steps
+  claim @has_same_past_as(old self)
 
   at = @track.advance() else return false
   spec var filled = @track.steps[at]

@@ -17,8 +17,17 @@ pub type Player {
   pub readonly divergence: Text? = none,
   // All the acts that it has come to. After a divergence, only the writes are handed out.
   acts: ProofOnly<List<Act>> = proof_only([]),
+  // All that the caller has sent and done, up to any divergence.
+  input: ProofOnly<List<u8>> = proof_only([]),
+  cues: ProofOnly<List<Cue>> = proof_only([]),
 } where not candidates.is_empty()
+  claim every one in @candidates { one.taken == @input and one.track.cues_heard == @cues }
   claim every one in @candidates { one.crossed_off == @acts }
+  // A divergence is final, and nothing that the caller does after it can release a reply.
+  claim every method {
+    old @divergence is none
+      or (@divergence == old @divergence and @input == old @input and @cues == old @cues)
+  }
 
 // On each output, all that has been handed out is the start of what every remaining recording says
 // in its first steps, and the caller has done its whole part in those steps.
@@ -29,6 +38,7 @@ pub proof fn replies_were_due(player: Player, at: Int, sink: Sink) {
   claim written(player.acts, sink).is_prefix_of(output_of(one.released, sink))
   claim candidate.fill_in(one.released, one.track.steps)
   claim one.track.has_received(one.track.steps[..one.released.size])
+  claim one.track.has_heard(player.input) and one.track.cues_heard == player.cues
 
   track.passed_steps_were_received(one.track)
 }
@@ -84,26 +94,46 @@ pub fn Player.hear(edit self, bytes: [u8]) {
 }
 
 fn Player.narrow(edit self, bytes: [u8]) {
+  // Input is never made up, and it's a divergence unless the remaining recordings take all of it.
+  claim @input.is_prefix_of(old @input + bytes)
+  claim if @divergence is none { @input == old @input + bytes }
+
   if @divergence is not none { return }
 
   var taken = List<Int>()
-  for edit one in @candidates { taken.push(one.hear(bytes)) }
+  for at, edit one in @candidates {
+    invariant taken.size == at
+    invariant every i in 0..at {
+      0 <= taken[i] <= bytes.size and @candidates[i].taken == @input + bytes[..taken[i]]
+    }
+
+    taken.push(one.hear(bytes))
+  }
+
   furthest = taken.max() else panic("there's always a candidate")
   for at in reverse 0..taken.size {
+    invariant at <= @candidates.size
+    invariant every i in 0..at { @candidates[i].taken == @input + bytes[..taken[i]] }
+    invariant every i in at..@candidates.size { @candidates[i].taken == @input + bytes[..furthest] }
+
     if taken[at] < furthest { @candidates.remove(at) }
   }
 
+  @input = proof_only(@input + bytes[..furthest])
   if furthest < bytes.size {
     @divergence = reports.wrong_input(@candidates, bytes[furthest..])
   }
 }
 
 pub fn Player.notice(edit self, cue: Cue) {
+  claim @cues == if @divergence is none { old @cues + [cue] } else { old @cues }
+
   if @divergence is not none { return }
 
   if @candidates.any(one => one.track.allows(cue)) {
     @candidates.retain(one => one.track.allows(cue))
     for edit one in @candidates { one.notice(cue) }
+    @cues = proof_only(@cues + [cue])
   } else {
     @divergence = reports.wrong_cue(@candidates, cue)
   }

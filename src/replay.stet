@@ -22,6 +22,15 @@ pub fn play(
   claim if old caller.keeps_input { waiting.read_arrived never called }
   claim never uses Net.read except [waiting.read_arrived, pipe.take_unread]
 
+  // A conversation that has diverged never ends as if it had matched.
+  claim if succeeds { player.divergence is none }
+  claim if succeeds {
+    last Player.next_act returned some(:end(ending)) and ending == result
+  }
+
+  claim never uses Player.hear except [listen]
+  claim never uses Caller.send except [perform]
+
   loop {
     listen(edit player, edit caller)
     ending = perform(edit player, edit caller)
@@ -43,6 +52,13 @@ pub fn play(
 
 // Takes all the input that has arrived before replying, since it may rule some recordings out.
 fn listen(edit player: Player, edit caller: Caller) {
+  // The player hears only what has just been read.
+  claim before Player.hear(_, bytes) {
+    last Caller.read returned :bytes(arrived) and arrived == bytes
+  }
+
+  claim before Player.hear(_, _) { Player.hear.calls.size < Caller.read.calls.size }
+
   loop {
     match caller.read() {
       :bytes(bytes) => player.hear(bytes)
@@ -56,6 +72,21 @@ fn listen(edit player: Player, edit caller: Caller) {
 
 // Does all that's due, and returns the ending if that's been reached.
 fn perform(edit player: Player, edit caller: Caller) -> Ending? {
+  // The caller is sent only what the player has just handed out.
+  claim before Caller.send(_, sink, bytes) {
+    last Player.next_act returned some(:write(due_sink, due)) and due_sink == sink and due == bytes
+  }
+
+  claim before Caller.close(_, stream) {
+    last Player.next_act returned some(:close(due)) and due == stream
+  }
+
+  claim Caller.send.calls.size
+    == Player.next_act.calls.count(call => call.result is some(some(:write(_, _))))
+  claim if result is some(ending) {
+    last Player.next_act returned some(:end(due)) and due == ending
+  }
+
   while player.next_act() is some(act) {
     match act {
       :write(sink, bytes) => caller.send(sink, bytes)

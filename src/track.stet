@@ -8,10 +8,13 @@ pub type Track {
   pub readonly passed: Size,  // how many steps are behind us
   pub readonly input: Matcher,
   pub readonly input_passed: Size,  // how many of the input's symbols are in those steps
-  cues_heard: List<Cue>,
+  pub readonly cues_heard: List<Cue>,
   cues_passed: List<Cue>,
   takes_more_input: Bool,
+  has_skipped_input: Bool = false,
 }
+  claim @takes_more_input == @steps.has(:more_input)
+  claim if @has_skipped_input { @takes_more_input and @input.is_complete() }
   claim @passed <= @steps.size and @input.pattern == input_of(@steps)
   claim @input_passed == input_of(@steps[..@passed]).size and @input_passed <= @input.matched
   claim @cues_passed == cues_of(@steps[..@passed])
@@ -79,19 +82,31 @@ pub fn Track.new(take steps: List<Step>) -> Track {
 // Whether all the input has come that the helper read, and any more is of no interest.
 pub fn Track.ignores_input(self) -> Bool { @takes_more_input and @input.is_complete() }
 
+// Whether it has heard just these bytes, leaving out only what it ignores at their end.
+pub spec fn Track.has_heard(self, bytes: [u8]) -> Bool {
+  if @has_skipped_input { @input.heard.is_prefix_of(bytes) } else { @input.heard == bytes }
+}
+
 // Returns how many of the bytes agree with the recording.
 pub fn Track.hear(edit self, bytes: [u8]) -> Size {
   claim result <= bytes.size and @steps == old @steps and @passed == old @passed
   claim (old @input.heard + bytes).starts_with(@input.heard) and @cues_heard == old @cues_heard
   claim if not @ignores_input() { @input.heard == old @input.heard + bytes[..result] }
 
+  claim @has_heard(old @input.heard + bytes[..result])
+
   // It refuses only a byte that strays from the recording.
   claim if result < bytes.size {
     matcher.progress(@input.pattern, @input.heard + [bytes[result]]) is none
   }
 
+  claim if old @has_skipped_input { self == old self and result == bytes.size }
+
+  if @has_skipped_input { return bytes.size }
+
   taken = @input.hear(bytes)
-  if @ignores_input() { bytes.size } else { taken }
+  @has_skipped_input = taken < bytes.size and @takes_more_input and @input.is_complete()
+  if @has_skipped_input { bytes.size } else { taken }
 }
 
 // Whether the recording has room for this cue. The end of input may always follow all the input,
@@ -104,6 +119,7 @@ pub fn Track.allows(self, cue: Cue) -> Bool {
 pub fn Track.notice(edit self, cue: Cue) {
   claim @cues_heard == old @cues_heard + [cue]
   claim @steps == old @steps and @passed == old @passed and @input == old @input
+  claim @has_skipped_input == old @has_skipped_input
 
   @cues_heard.push(cue)
 }
@@ -150,6 +166,7 @@ pub fn Track.advance(edit self) -> Size? {
   }
 
   claim @steps == old @steps and @input == old @input and @cues_heard == old @cues_heard
+  claim @has_skipped_input == old @has_skipped_input
 
   at = @passed
   match try @steps.get(at) {

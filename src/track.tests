@@ -39,3 +39,9 @@ test "input that the helper left unread may be anything, but only after what it 
   expect track.hear("ax") == 1
   expect track.hear("bxyz") == 4 and track.hear("more") == 4
 }
+
+test "input that comes after some was skipped never joins a mark, however it's split" {
+  var track = Track.new([:input(:mark(:number, none)), :cue(:close(:stdin)), :more_input])
+  for chunk in "12x3".bytes.chunks(each(1..=4)) { expect track.hear(chunk) == chunk.size }
+  expect track.input.heard == "12".bytes
+}
