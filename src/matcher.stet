@@ -51,6 +51,23 @@ pub spec fn progress(pattern: [Symbol], bytes: [u8]) -> Int? {
   none
 }
 
+// How many of the bytes come before any that gets beyond the pattern's first `count` symbols.
+pub spec fn size_within(pattern: [Symbol], bytes: [u8], count: Int) -> Int {
+  claim 0 <= result <= bytes.size
+
+  if bytes.is_empty() or (progress(pattern, bytes) is some(reached) and reached <= count) {
+    return bytes.size
+  }
+
+  size_within(pattern, bytes[..bytes.size - 1], count)
+}
+
+// Those of the bytes that stand for the symbols in `start..end`.
+pub spec fn said_for(pattern: [Symbol], bytes: [u8], start: Int, end: Int) -> [u8] {
+  from = size_within(pattern, bytes, start)
+  bytes[from..max(from, size_within(pattern, bytes, end))]
+}
+
 pub type Matcher {
   pub readonly pattern: List<Symbol>,
   pub readonly heard: List<u8>,
@@ -60,6 +77,24 @@ pub type Matcher {
   claim @matched <= @pattern.size and fits(@pattern[..@matched], @heard)
   // Only the bytes count, and not how they were split.
   claim progress(@pattern, @heard) == @matched
+  claim @heard.size == @matched + @repeats.size
+  claim every at, repeat in @repeats {
+    repeat <= @matched and every earlier in 0..at { @repeats[earlier] <= repeat }
+  }
+  claim every count in 0..=@matched {
+    size_within(@pattern, @heard, count) == count + @repeats.count(repeat => repeat <= count)
+  }
+
+// Whether it has only heard more since, which moves the end of no symbol but a run that was last.
+pub spec fn Matcher.continues(self, earlier: Matcher) -> Bool {
+  @pattern == earlier.pattern
+    and earlier.heard.is_prefix_of(@heard)
+    and earlier.matched <= @matched
+    and every count in 0..=earlier.matched {
+      (count == earlier.matched and @pattern.get(count - 1) is some(:run(_)))
+        or size_within(@pattern, @heard, count) == size_within(@pattern, earlier.heard, count)
+    }
+}
 
 pub fn Matcher.new(take pattern: List<Symbol>) -> Matcher {
   claim result.pattern == old pattern and result.heard.is_empty() and result.matched == 0
@@ -71,10 +106,14 @@ pub fn Matcher.is_complete(self) -> Bool { @matched == @pattern.size }
 
 // Returns the bytes that matched the symbols in `start..end`.
 pub fn Matcher.bytes_for(self, start: Int, end: Int) -> [u8] {
+  claim if 0 <= start <= end <= @matched { result == said_for(@pattern, @heard, start, end) }
+
   @heard[@size_of_first(start)..@size_of_first(end)]
 }
 
 fn Matcher.size_of_first(self, symbols: Int) -> Int {
+  claim if 0 <= symbols <= @matched { result == size_within(@pattern, @heard, symbols) }
+
   symbols + @repeats.partition_point(matched => matched <= symbols)
 }
 
@@ -82,9 +121,11 @@ fn Matcher.size_of_first(self, symbols: Int) -> Int {
 pub fn Matcher.hear(edit self, bytes: [u8]) -> Size {
   claim result <= bytes.size and @heard == old @heard + bytes[..result]
   claim if result < bytes.size { progress(@pattern, @heard + [bytes[result]]) is none }
-  claim @pattern == old @pattern and @matched >= old @matched
+  claim @continues(old self) and @matched <= old @matched + result
 
   for at, byte in bytes {
+    invariant @continues(old self) and @matched <= old @matched + at
+
     if not @hear_byte(byte) { return at }
   }
 
@@ -94,7 +135,7 @@ pub fn Matcher.hear(edit self, bytes: [u8]) -> Size {
 fn Matcher.hear_byte(edit self, byte: u8) -> Bool {
   claim result == (progress(@pattern, old @heard + [byte]) is not none)
   claim @heard == if result { old @heard + [byte] } else { old @heard }
-  claim @pattern == old @pattern and @matched >= old @matched
+  claim @continues(old self) and @matched <= old @matched + 1
 
   if @matched < @pattern.size and accepts(@pattern[@matched], byte) {
     @matched += 1
@@ -110,6 +151,10 @@ fn Matcher.hear_byte(edit self, byte: u8) -> Bool {
 
 // Returns the finished matcher if `bytes` are the whole of `pattern`.
 pub fn whole_match(take pattern: List<Symbol>, bytes: [u8]) -> Matcher? {
+  claim if result is some(whole) {
+    whole.pattern == old pattern and whole.heard == bytes and whole.is_complete()
+  }
+
   var matcher = Matcher.new(pattern)
   if matcher.hear(bytes) == bytes.size and matcher.is_complete() { matcher } else { none }
 }
