@@ -8,6 +8,7 @@ import ./notation
 import ./owed { Act, Owed, written }
 import ./quoting
 import ./recording { Cue, Ending, Piece, Sink, Step }
+import ./slots { Slot }
 import ./track { Track }
 
 // How much of a long line a report shows.
@@ -21,7 +22,8 @@ pub type Candidate {
   has_ended: Bool = false,
   details: Map<Label, Detail>,
   ids: Ids,
-  awaited_ids: Deque<Slot>,  // those in the input that haven't arrived in full
+  slots: List<Slot>,   // the IDs in the input
+  admitted: Size = 0,  // how many of those have arrived in full
   // The steps that the track has passed, with the bytes that were written in place of each repeat.
   pub readonly released: ProofOnly<List<Step>> = proof_only([]),
   pub readonly crossed_off: ProofOnly<List<Act>> = proof_only([]),
@@ -36,6 +38,16 @@ pub type Candidate {
   }
   claim every act in @owed.all() { is_reached(act, @released, @has_ended, @ending) }
   claim @track.is_finished() or not @has_ended
+  // Each ID in the input is admitted as soon as it's whole.
+  claim slots.cover(@slots, @track.steps, @track.steps.size)
+    and slots.lie_in(@slots, @track.input.pattern)
+  claim every at, slot in @slots {
+    if at < @admitted {
+      slot.is_admitted(@ids, @track.input)
+    } else {
+      slot.end > @track.input.matched
+    }
+  }
 
 // Whether these are the first of `steps`, except that each repeat has become output.
 pub spec fn fill_in(released: [Step], steps: [Step]) -> Bool {
@@ -68,18 +80,31 @@ spec fn is_reached(act: Act, released: [Step], has_ended: Bool, ending: Ending) 
 // still be arriving.
 type Detail = argument(List<u8>) | input(start: Int, end: Int)
 
-// A mark that's held to its label, with its place among a pattern's symbols.
-type Slot { name: Name, start: Int, end: Int }
+// No step is released until each labeled UUID and date before it has been admitted.
+pub proof fn released_ids_were_admitted(one: Candidate) {
+  claim slots.are_admitted(one.ids, one.track.steps, one.track.input.heard, one.released.size)
 
-// Finds the slots in a pattern, a piece at a time.
-type SlotFinder { slots: Deque<Slot> = Deque(), size: Int = 0 }
+  slots.slots_stand_for_steps(
+    one.slots, one.ids, one.track.steps, one.track.input, one.released.size,
+  )
+}
 
-fn SlotFinder.add(edit self, piece: Piece) {
-  start = @size
-  @size += piece.symbol_count()
-  if piece is :mark(mark, some(label)) and ids.is_binding(mark) {
-    @slots.push_back(Slot { name: Name { mark, label }, start, end: @size })
+// So a caller that changes an ID, or uses one UUID for two things, gets nothing that follows.
+pub proof fn wrong_ids_release_nothing(one: Candidate, a: Int, b: Int) {
+  require 0 <= a < b < one.released.size
+
+  spec steps = one.track.steps
+  spec heard = one.track.input.heard
+  spec are_same = slots.said_at(steps, heard, a) == slots.said_at(steps, heard, b)
+  claim match (steps[a], steps[b]) {
+    (:input(:mark(:uuid, some(first))), :input(:mark(:uuid, some(second)))) =>
+      are_same == (first == second)
+    (:input(:mark(:date, some(first))), :input(:mark(:date, some(second)))) =>
+      are_same or first != second
+    else => true
   }
+
+  released_ids_were_admitted(one)
 }
 
 // Returns the position of the first argument that doesn't fit, or that only one side has.
@@ -93,9 +118,7 @@ fn admit_arguments(edit given: Ids, recorded: [List<Piece>], arguments: [Text]) 
   for at in 0..max(recorded.size, arguments.size) {
     if at == recorded.size or at == arguments.size { return at }
     matched = match_argument(recorded[at], arguments[at]) else return at
-    var finder = SlotFinder {}
-    for piece in recorded[at] { finder.add(piece) }
-    for slot in finder.slots {
+    for slot in slots.find(recorded[at].map(piece => Step.input(piece))) {
       if not given.admit(slot.name, matched.bytes_for(slot.start, slot.end)) { return at }
     }
   }
@@ -132,23 +155,19 @@ pub fn Candidate.new(take saved: Saved, arguments: [Text]) -> Candidate {
     and result.taken.is_empty()
     and result.track.cues_heard.is_empty()
 
-  var given = Ids.new(), finder = SlotFinder {}
+  var given = Ids.new()
   if admit_arguments(edit given, saved.recording.arguments, arguments) is not none {
     panic("a candidate's arguments fit")
   }
 
-  for step in saved.recording.steps {
-    if step is :input(piece) { finder.add(piece) }
-  }
-
   var candidate = Candidate {
     name: take saved.name,
+    slots: slots.find(saved.recording.steps),
     track: Track.new(take saved.recording.steps),
     owed: Owed.new(),
     details: details_in(saved.recording.arguments, arguments),
     ending: saved.recording.ending,
     ids: given,
-    awaited_ids: take finder.slots,
   }
 
   candidate.collect_replies()
@@ -182,13 +201,22 @@ fn Candidate.hear_stretch(edit self, bytes: [u8]) -> Size {
 
   heard = @track.hear(bytes[..@allowance(bytes)])
   @taken = proof_only(@taken + bytes[..heard])
-  @admit_arrived_id()
+  if @slots.get(@admitted) is some(slot) and slot.end == @track.input.matched {
+    if not @ids.admit(slot.name, @track.input.bytes_for(slot.start, slot.end)) {
+      panic("a wrong ID is refused before its last byte")
+    }
+
+    @admitted += 1
+  }
+
   heard
 }
 
 // Returns how many of the bytes can't pass either end of the next ID, or make that a wrong one.
 fn Candidate.allowance(self, bytes: [u8]) -> Int {
-  slot = @awaited_ids.first() else return bytes.size
+  claim if @slots.get(@admitted) is some(next) { result <= next.end - @track.input.matched }
+
+  slot = @slots.get(@admitted) else return bytes.size
   matched = @track.input.matched
   if matched < slot.start { return min(bytes.size, slot.start - matched) }
 
@@ -199,20 +227,10 @@ fn Candidate.allowance(self, bytes: [u8]) -> Int {
 
 // Returns the name whose ID rules out going on with these bytes, if an ID is arriving.
 fn Candidate.rival(self, bytes: [u8]) -> Name? {
-  slot = try @awaited_ids.first()
+  slot = try @slots.get(@admitted)
   input = @track.input
   if input.matched < slot.start { return none }
   @ids.rival(slot.name, concat([input.bytes_for(slot.start, input.matched), bytes]))
-}
-
-fn Candidate.admit_arrived_id(edit self) {
-  if @awaited_ids.first() is some(slot) and slot.end == @track.input.matched {
-    if not @ids.admit(slot.name, @track.input.bytes_for(slot.start, slot.end)) {
-      panic("a wrong ID is refused before its last byte")
-    }
-
-    @awaited_ids.pop_front()
-  }
 }
 
 // Says which earlier ID rules out this byte, if one does.

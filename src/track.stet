@@ -20,7 +20,7 @@ pub type Track {
   claim @cues_passed == cues_of(@steps[..@passed])
   claim every cue: Cue { count_of(@cues_passed, cue) <= count_of(@cues_heard, cue) }
 
-spec fn input_of(steps: [Step]) -> [Symbol] {
+pub spec fn input_of(steps: [Step]) -> [Symbol] {
   last = steps.last() else return []
   earlier = input_of(steps[..steps.size - 1])
   if last is :input(piece) { earlier + recording.symbols_of(piece) } else { earlier }
@@ -40,7 +40,7 @@ pub spec fn Track.has_received(self, steps: [Step]) -> Bool {
     and every cue: Cue { count_of(cues_of(steps), cue) <= count_of(@cues_heard, cue) }
 }
 
-proof fn input_only_grows(steps: [Step], count: Int) {
+pub proof fn input_only_grows(steps: [Step], count: Int) {
   require 0 <= count <= steps.size
 
   spec earlier = input_of(steps[..count])
@@ -94,6 +94,8 @@ pub fn Track.hear(edit self, bytes: [u8]) -> Size {
   claim if not @ignores_input() { @input.heard == old @input.heard + bytes[..result] }
 
   claim @has_heard(old @input.heard + bytes[..result])
+
+  claim @input.continues(old @input) and @input.matched <= old @input.matched + bytes.size
 
   // It refuses only a byte that strays from the recording.
   claim if result < bytes.size {
