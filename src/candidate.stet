@@ -38,6 +38,7 @@ pub type Candidate {
   }
   claim every act in @owed.all() { is_reached(act, @released, @has_ended, @ending) }
   claim @track.is_finished() or not @has_ended
+  claim every method { @ids.keeps(old @ids) }
   // Each ID in the input is admitted as soon as it's whole.
   claim slots.cover(@slots, @track.steps, @track.steps.size)
     and slots.lie_in(@slots, @track.input.pattern)
@@ -113,14 +114,24 @@ pub fn find_misfit(recorded: [List<Piece>], arguments: [Text]) -> Int? {
   admit_arguments(edit given, recorded, arguments)
 }
 
+// Whether the arguments fit one for one, and each ID in them has been admitted.
+spec fn are_admitted(given: Ids, recorded: [List<Piece>], arguments: [Text]) -> Bool {
+  recorded.size == arguments.size and every at, pieces in recorded {
+    slots.is_admitted_argument(given, pieces, system.raw_name_bytes(arguments[at]))
+  }
+}
+
 // Takes note of the arguments' IDs, up to the first misfit, and returns its position.
 fn admit_arguments(edit given: Ids, recorded: [List<Piece>], arguments: [Text]) -> Int? {
+  claim if result is none { are_admitted(given, recorded, arguments) }
+
   for at in 0..max(recorded.size, arguments.size) {
+    invariant at <= recorded.size and at <= arguments.size
+    invariant are_admitted(given, recorded[..at], arguments[..at])
+
     if at == recorded.size or at == arguments.size { return at }
-    matched = match_argument(recorded[at], arguments[at]) else return at
-    for slot in slots.find(recorded[at].map(piece => Step.input(piece))) {
-      if not given.admit(slot.name, matched.bytes_for(slot.start, slot.end)) { return at }
-    }
+    argument = system.raw_name_bytes(arguments[at])
+    if not slots.admit_argument(edit given, recorded[at], argument) { return at }
   }
 
   none
@@ -149,6 +160,7 @@ fn details_in(recorded: [List<Piece>], arguments: [Text]) -> Map<Label, Detail> 
 }
 
 pub fn Candidate.new(take saved: Saved, arguments: [Text]) -> Candidate {
+  claim are_admitted(result.ids, old saved.recording.arguments, arguments)
   claim result.track.steps == old saved.recording.steps
     and result.ending == old saved.recording.ending
   claim result.crossed_off.is_empty()

@@ -14,6 +14,10 @@ pub type Ids {
 
 pub fn Ids.new() -> Ids { Ids {} }
 
+pub spec fn Ids.keeps(self, earlier: Ids) -> Bool {
+  every name, detail in earlier.given { @given.get(name) == detail }
+}
+
 // Whether a labeled mark of this kind has to match the same bytes each time.
 pub fn is_binding(mark: Mark) -> Bool { mark is :uuid | :date }
 

@@ -1,7 +1,7 @@
 // Finds where the labeled UUIDs and dates are in what the caller says.
 import ./ids { Ids, Name }
 import ./matcher { Matcher, Symbol, said_for }
-import ./recording { Step }
+import ./recording { Piece, Step }
 import ./track { input_of }
 
 // A mark that's held to its label, with its place among a pattern's symbols.
@@ -27,7 +27,13 @@ pub spec fn are_admitted(given: Ids, steps: [Step], heard: [u8], count: Int) -> 
   }
 }
 
-// Whether every ID in the steps has its slot.
+// Whether an argument fits its pieces, and each ID in it has been admitted.
+pub spec fn is_admitted_argument(given: Ids, pieces: [Piece], argument: [u8]) -> Bool {
+  steps = pieces.map(piece => Step.input(piece))
+  matcher.fits(input_of(steps), argument) and are_admitted(given, steps, argument, steps.size)
+}
+
+// Whether every ID in the first `count` steps has its slot.
 pub spec fn cover(slots: [Slot], steps: [Step], count: Int) -> Bool {
   every at, step in steps {
     if at < count and id_name(step) is some(name) {
@@ -73,6 +79,25 @@ pub fn find(steps: [Step]) -> List<Slot> {
   }
 
   slots
+}
+
+// Takes note of the IDs in an argument. Returns false if it doesn't fit, or one of them is wrong.
+pub fn admit_argument(edit given: Ids, pieces: [Piece], argument: [u8]) -> Bool {
+  claim if result { is_admitted_argument(given, pieces, argument) }
+  claim given.keeps(old given)
+
+  steps = pieces.map(piece => Step.input(piece))
+  whole = matcher.whole_match(track.pattern_of(steps), argument) else return false
+  slots = find(steps)
+  for at, slot in slots {
+    invariant given.keeps(old given)
+    invariant every earlier in slots[..at] { earlier.is_admitted(given, whole) }
+
+    if not given.admit(slot.name, whole.bytes_for(slot.start, slot.end)) { return false }
+  }
+
+  proof slots_stand_for_steps(slots, given, steps, whole, steps.size)
+  true
 }
 
 pub proof fn slots_stand_for_steps(

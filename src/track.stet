@@ -57,17 +57,23 @@ pub proof fn passed_steps_were_received(track: Track) {
   matcher.beginnings_were_said(said, track.input.heard, track.input_passed)
 }
 
-pub fn Track.new(take steps: List<Step>) -> Track {
-  claim result.steps == old steps and result.passed == 0
-  claim result.input.heard.is_empty() and result.cues_heard.is_empty()
+pub fn pattern_of(steps: [Step]) -> List<Symbol> {
+  claim result == input_of(steps)
 
   var pattern = List<Symbol>()
   for step in steps {
     if step is :input(piece) { pattern.append(piece.symbols()) }
   }
 
+  pattern
+}
+
+pub fn Track.new(take steps: List<Step>) -> Track {
+  claim result.steps == old steps and result.passed == 0
+  claim result.input.heard.is_empty() and result.cues_heard.is_empty()
+
   takes_more_input = steps.has(:more_input)
-  input = Matcher.new(pattern)
+  input = Matcher.new(pattern_of(steps))
   Track {
     steps,
     passed: 0,
