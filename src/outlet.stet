@@ -27,7 +27,19 @@ pub fn Outlet.new(conn: ConnId) -> Outlet { Outlet { conn } }
 
 pub fn Outlet.backlog(self) -> Int { @queue.size - @sent }
 
+spec fn Outlet.unsent(self) -> [u8] { @queue[@sent..] }
+
+spec fn accepted(writes: [CallOf<Net.write_some>]) -> [u8] {
+  writes.flat_map(write => if write.result is some(:sent(count)) {
+    write.args.bytes.first_items(max(count, 0))
+  } else {
+    []
+  })
+}
+
 pub fn Outlet.add(edit self, bytes: [u8]) {
+  claim @unsent() == (old self).unsent() + bytes
+
   // Waiting until half has been sent keeps the copying in proportion to the data.
   if @sent > @backlog() {
     done = replace(edit @sent, 0)
@@ -39,8 +51,13 @@ pub fn Outlet.add(edit self, bytes: [u8]) {
 
 // Writes what there's room for. If the reader has gone, the rest is dropped.
 pub fn Outlet.flush(edit self) -> Flushed {
+  // No byte is lost, repeated or moved, however little the stream takes at a time.
+  claim result is :broken or accepted(Net.write_some.calls) + @unsent() == (old self).unsent()
+
   var flushed = Flushed.idle
   while @backlog() > 0 {
+    invariant accepted(Net.write_some.calls) + @unsent() == (old self).unsent()
+
     size = if @page_fill == 0 { @backlog() } else { min(@backlog(), page_bytes - @page_fill) }
     :sent(count) = Net.write_some(@conn, @queue[@sent..@sent + size]) else {
       @sent = @queue.size

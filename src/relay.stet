@@ -36,6 +36,15 @@ pub fn run(take helper: Helper, edit caller: Caller, signals: SignalQueue) -> (L
     every Caller.read returned arrival { arrival is :nothing }
   }
 
+  // Bytes are written down just before they're passed on, so a reply can't be ahead of its input.
+  claim before Helper.send(_, bytes) {
+    last Relay.note(_, step) returned _ and step == :input(:exact(bytes))
+  }
+
+  claim before Caller.send(_, sink, bytes) {
+    last Relay.note(_, step) returned _ and step == :output(sink, bytes)
+  }
+
   var relay = Relay { helper }
   if caller.keeps_input { relay.helper.close(:stdin) }
   loop {
