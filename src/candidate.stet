@@ -40,8 +40,7 @@ pub type Candidate {
   claim @track.is_finished() or not @has_ended
   claim every method { @ids.keeps(old @ids) }
   // Each ID in the input is admitted as soon as it's whole.
-  claim slots.cover(@slots, @track.steps, @track.steps.size)
-    and slots.lie_in(@slots, @track.input.pattern)
+  claim slots.cover(@slots, @track.steps) and slots.lie_in(@slots, @track.input.pattern)
   claim every at, slot in @slots {
     if at < @admitted {
       slot.is_admitted(@ids, @track.input)
@@ -126,7 +125,6 @@ fn admit_arguments(edit given: Ids, recorded: [List<Piece>], arguments: [Text]) 
   claim if result is none { are_admitted(given, recorded, arguments) }
 
   for at in 0..max(recorded.size, arguments.size) {
-    invariant at <= recorded.size and at <= arguments.size
     invariant are_admitted(given, recorded[..at], arguments[..at])
 
     if at == recorded.size or at == arguments.size { return at }
@@ -194,8 +192,6 @@ pub fn Candidate.hear(edit self, bytes: [u8]) -> Int {
   // The track never hears the whole of a wrong ID, so it can't release what follows one.
   var taken = 0
   while taken < bytes.size {
-    invariant 0 <= taken <= bytes.size and @taken == old @taken + bytes[..taken]
-
     heard = @hear_stretch(bytes[taken..])
     if heard == 0 { break }
     taken += heard

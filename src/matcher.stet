@@ -124,8 +124,6 @@ pub fn Matcher.hear(edit self, bytes: [u8]) -> Size {
   claim @continues(old self) and @matched <= old @matched + result
 
   for at, byte in bytes {
-    invariant @continues(old self) and @matched <= old @matched + at
-
     if not @hear_byte(byte) { return at }
   }
 

@@ -66,14 +66,6 @@ pub fn Owed.add_write(edit self, sink: Sink, bytes: [u8]) {
 
   var start = 0
   while start < bytes.size {
-    invariant 0 <= start <= bytes.size
-    invariant every other: Sink {
-      written(@all(), other)
-        == written((old self).all(), other) + if other == sink { bytes[..start] } else { [] }
-    }
-
-    invariant every act in @all() { act is :write(_, _) or (old self).all().has(act) }
-
     chunk = bytes[start..].first_items(max_write_bytes)
     @acts.push_back(:write(sink, copy chunk))
     start += chunk.size
@@ -151,6 +143,8 @@ pub fn Owed.cross_off(edit self, done: Act) {
   match done {
     :write(sink, bytes) => {
       at = @find(sink) else panic("the write was owed")
+
+      // Nothing before `at` is on this stream, so the bytes at `at` are its first.
       spec before = @all()
       prove every other: Sink {
         written(before, other)
@@ -173,10 +167,6 @@ pub fn Owed.cross_off(edit self, done: Act) {
         } by {
           written_around(@all(), at, other)
         }
-
-        prove every other: Sink {
-          before[at].bytes_on(other) == done.bytes_on(other) + @all()[at].bytes_on(other)
-        }
       } else {
         @remove(at)
         prove before[at] == done
@@ -184,16 +174,6 @@ pub fn Owed.cross_off(edit self, done: Act) {
     }
     :close(stream) => {
       at = @find(stream) else panic("the close was owed")
-      spec before = @all()
-      prove every other: Sink {
-        written(before, other)
-          == written(before[..at], other)
-            + before[at].bytes_on(other)
-            + written(before[at + 1..], other)
-      } by {
-        written_around(before, at, other)
-      }
-
       if @acts[at] is :close(_) { @remove(at) }
     }
     :end(_) => @acts.clear()
@@ -211,8 +191,6 @@ proof fn written_around(acts: [Act], at: Int, sink: Sink) {
   require 0 <= at < acts.size
   claim written(acts, sink)
     == written(acts[..at], sink) + acts[at].bytes_on(sink) + written(acts[at + 1..], sink)
-
-  prove acts == acts[..at] + [acts[at]] + acts[at + 1..]
 }
 
 proof fn nothing_written(acts: [Act], sink: Sink) {

@@ -112,7 +112,6 @@ fn Player.narrow(edit self, bytes: [u8]) {
 
   furthest = taken.max() else panic("there's always a candidate")
   for at in reverse 0..taken.size {
-    invariant at <= @candidates.size
     invariant every i in 0..at { @candidates[i].taken == @input + bytes[..taken[i]] }
     invariant every i in at..@candidates.size { @candidates[i].taken == @input + bytes[..furthest] }
 
@@ -161,8 +160,6 @@ pub fn Player.next_act(edit self) -> Act? {
   }
 
   loop {
-    invariant every sink: Sink { written(@acts, sink) == written(old @acts, sink) }
-
     act = try @agreed_act()
     @cross_off(act)
     if @divergence is none or act is :write(_, _) { return act }

@@ -33,10 +33,10 @@ pub spec fn is_admitted_argument(given: Ids, pieces: [Piece], argument: [u8]) ->
   matcher.fits(input_of(steps), argument) and are_admitted(given, steps, argument, steps.size)
 }
 
-// Whether every ID in the first `count` steps has its slot.
-pub spec fn cover(slots: [Slot], steps: [Step], count: Int) -> Bool {
+// Whether every ID in the steps has its slot.
+pub spec fn cover(slots: [Slot], steps: [Step]) -> Bool {
   every at, step in steps {
-    if at < count and id_name(step) is some(name) {
+    if id_name(step) is some(name) {
       any slot in slots {
         slot.name == name
           and slot.start == input_of(steps[..at]).size
@@ -62,12 +62,11 @@ pub spec fn Slot.is_admitted(self, given: Ids, input: Matcher) -> Bool {
 }
 
 pub fn find(steps: [Step]) -> List<Slot> {
-  claim cover(result, steps, steps.size) and lie_in(result, input_of(steps))
+  claim cover(result, steps) and lie_in(result, input_of(steps))
 
   var slots = List<Slot>(), size = 0
   for at, step in steps {
     invariant size == input_of(steps[..at]).size
-    invariant cover(slots, steps, at)
     invariant lie_in(slots, input_of(steps[..at]))
 
     :input(piece) = step else continue
@@ -89,10 +88,7 @@ pub fn admit_argument(edit given: Ids, pieces: [Piece], argument: [u8]) -> Bool 
   steps = pieces.map(piece => Step.input(piece))
   whole = matcher.whole_match(track.pattern_of(steps), argument) else return false
   slots = find(steps)
-  for at, slot in slots {
-    invariant given.keeps(old given)
-    invariant every earlier in slots[..at] { earlier.is_admitted(given, whole) }
-
+  for slot in slots {
     if not given.admit(slot.name, whole.bytes_for(slot.start, slot.end)) { return false }
   }
 
@@ -107,14 +103,8 @@ pub proof fn slots_stand_for_steps(
   input: Matcher,
   count: Int,
 ) {
-  require 0 <= count <= steps.size,
-    input.pattern == input_of(steps),
-    cover(slots, steps, steps.size)
+  require 0 <= count <= steps.size, input.pattern == input_of(steps), cover(slots, steps)
   require input_of(steps[..count]).size <= input.matched
   require every slot in slots { slot.end > input.matched or slot.is_admitted(given, input) }
   claim are_admitted(given, steps, input.heard, count)
-
-  prove every at in 0..count { input_of(steps[..at + 1]).size <= input.matched } by {
-    track.input_only_grows(steps[..count], at + 1)
-  }
 }

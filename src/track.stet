@@ -40,7 +40,7 @@ pub spec fn Track.has_received(self, steps: [Step]) -> Bool {
     and every cue: Cue { count_of(cues_of(steps), cue) <= count_of(@cues_heard, cue) }
 }
 
-pub proof fn input_only_grows(steps: [Step], count: Int) {
+proof fn input_only_grows(steps: [Step], count: Int) {
   require 0 <= count <= steps.size
 
   spec earlier = input_of(steps[..count])
