@@ -23,6 +23,9 @@ pub type Player {
 } where not candidates.is_empty()
   claim every one in @candidates { one.taken == @input and one.track.cues_heard == @cues }
   claim every one in @candidates { one.crossed_off == @acts }
+  claim every method except [hear, narrow] { @input == old @input }
+  claim every method except [notice] { @cues == old @cues }
+  claim every method except [next_act, cross_off] { @acts == old @acts }
   // A divergence is final, and nothing that the caller does after it can release a reply.
   claim every method {
     old @divergence is none
@@ -90,6 +93,9 @@ fn fits(saved: Saved, arguments: [Text]) -> Bool {
 }
 
 pub fn Player.hear(edit self, bytes: [u8]) {
+  claim @uses_terminal or @input.is_prefix_of(old @input + bytes)
+  claim @uses_terminal or @divergence is not none or @input == old @input + bytes
+
   if @uses_terminal { @narrow(keyboard.with_enter_as_newline(bytes)) } else { @narrow(bytes) }
 }
 

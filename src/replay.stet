@@ -50,14 +50,19 @@ pub fn play(
   }
 }
 
+spec fn chunks_read() -> Int {
+  Caller.read.calls.count(call => call.result is some(:bytes(_)))
+}
+
 // Takes all the input that has arrived before replying, since it may rule some recordings out.
 fn listen(edit player: Player, edit caller: Caller) {
-  // The player hears only what has just been read.
+  // The player hears just what has been read.
   claim before Player.hear(_, bytes) {
     last Caller.read returned :bytes(arrived) and arrived == bytes
   }
 
-  claim before Player.hear(_, _) { Player.hear.calls.size < Caller.read.calls.size }
+  claim before Player.hear(_, _) { Player.hear.calls.size < chunks_read() }
+  claim Player.hear.calls.size == chunks_read()
 
   loop {
     match caller.read() {
