@@ -9,6 +9,9 @@
   input where the recording has a signal fails, and doesn't hang. But suppose that a helper leaves
   over 64 KB unread until it gets a signal. The recorder may then see the end only after that signal,
   while the stand-in sees it at once. Such a caller needs a `--settle` that's longer than its pause.
+- **Is rule 4 worth repacking a pipe?** Today it is, so a caller can leave a full pipe unread until
+  the exit. The price is that another process that's writing to the same stalled pipe may have its
+  bytes reordered. Enlarging the pipe would be better, but Stet has no call for that.
 
 ## Rules that must always hold
 1. I never get a reply before I've sent all the input that came before it in the recording.
