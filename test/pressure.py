@@ -91,6 +91,18 @@ class Pressure(Case):
             self.expect(process.stdout, bytes(150000))
             self.expect_exit(process, 0)
 
+    def test_a_slow_reader_gets_the_last_output_after_asking_for_a_reload(self):
+        script = "trap 'echo reloaded; go=1' HUP; echo up; until [ $go ]; do sleep 0.05; done"
+        for args in both_modes(script + "; read a; head -c 100000 /dev/zero"):
+            process = self.start(*args)
+            self.expect(process.stdout, b"up\n")
+            process.send_signal(signal.SIGHUP)
+            self.expect(process.stdout, b"reloaded\n")
+            process.stdin.write(b"dump\n")
+            time.sleep(3.5)
+            self.assertEqual(len(process.stdout.read()), 100000)
+            self.expect_exit(process, 0)
+
     def test_a_caller_that_never_reads_can_stop_the_helper(self):
         for args in both_modes("exec yes"):
             process = self.start(*args)
