@@ -5,6 +5,7 @@ import io
 import net { ConnId }
 import sockets { SignalQueue }
 import unix { SignalKind }
+import ./courier
 import ./failure { Failure }
 import ./keyboard
 import ./outlet { Outlet }
@@ -14,7 +15,7 @@ import ./waiting { Arrival, Wakeup, Watch }
 // All of these but :winch count as part of the conversation.
 pub const caught_signals: [SignalKind] = [:term, :int, :hup, :quit, :usr1, :usr2, :alrm, :winch]
 
-// How long output may go unread, when there's reason to think that nobody will read it.
+// How long unread output may hold up the exit, when the caller is likely to be waiting for that.
 pub const short_patience = 2s
 
 // Nothing tells a running job that it has been brought to the foreground, so it looks this often.
@@ -100,7 +101,7 @@ pub fn Caller.make_raw(edit self) -> exec.TerminalModes {
   modes
 }
 
-pub fn Caller.restore_terminal(edit self) {
+fn Caller.restore_terminal(edit self) {
   if replace(edit @is_raw, false) { keyboard.give_back() }
 }
 
@@ -265,6 +266,19 @@ pub fn Caller.deliver(edit self, signals: SignalQueue, patience: Duration) {
     watch.limit_to(min(left, repack_interval))
     if not watch.writable.is_empty() { @wake(waiting.wait(watch, signals)) }
     if Clock.monotonic() - @last_activity >= repack_interval { @repack() }
+  }
+}
+
+// Gets ready for the exit: its terminal is as it was, and any queued output will still reach it.
+pub fn Caller.finish(edit self) {
+  was_raw = @is_raw
+  @restore_terminal()
+  for edit destination in @destinations {
+    conn = destination.outlet.conn
+    rest = destination.outlet.take_unsent()
+    if not rest.is_empty() {
+      courier.send(conn, if was_raw { keyboard.without_added_returns(conn, rest) } else { rest })
+    }
   }
 }
 

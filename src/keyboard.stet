@@ -46,5 +46,11 @@ fn read_finished_lines(terminal: ConnId, eof_key: u8) -> List<u8> {
 // This fails only if the terminal has hung up, and then its modes don't matter.
 pub fn give_back() { _ = Terminal.set_input_mode(:normal) }
 
+// Output that's meant for a raw terminal already has the CRs that a normal one adds.
+pub fn without_added_returns(conn: ConnId, output: [u8]) -> List<u8> {
+  adds_returns = Exec.modes(conn) is :ok(modes) and modes.has(:opost) and modes.has(:onlcr)
+  if adds_returns { output.replace("\r\n", "\n") } else { copy output }
+}
+
 // A terminal turns CR into LF until it's raw, so which one we get for Enter depends on timing.
 pub fn with_enter_as_newline(keys: [u8]) -> List<u8> { keys.replace("\r", "\n") }

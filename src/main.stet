@@ -84,11 +84,11 @@ fn with_caller<E>(talk: fn(edit Caller, sockets.SignalQueue) -> Ending fails E) 
   sockets.receive_signals(caught_signals, signals => {
     var caller = Caller.new()
     ending = talk(edit caller, signals) catch e {
-      caller.restore_terminal()
+      caller.finish() catch _ {}  // The first failure is the one to report.
       fail e
     }
 
-    caller.restore_terminal()
+    caller.finish()
     ending
   })
 }

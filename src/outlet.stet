@@ -73,6 +73,13 @@ pub fn Outlet.flush(edit self) -> Flushed {
   flushed
 }
 
+// Empties the queue, for someone else to write.
+pub fn Outlet.take_unsent(edit self) -> List<u8> {
+  claim result == (old self).unsent() and @unsent().is_empty()
+
+  @queue.split_off(@sent)
+}
+
 // Whether we've written enough to fill a pipe, and the rest might fit if it wasted no room.
 pub fn Outlet.nearly_fits(self) -> Bool {
   0 < @backlog() <= max_waste_bytes
