@@ -154,6 +154,12 @@ class Pressure(Case):
         self.expect_exit(process, 0)
         self.assertEqual(self.call(*replay), (0, b"late\n", b""))
 
+    def test_the_caller_waits_for_the_exit_while_a_leftover_process_writes(self):
+        for args in both_modes("head -c 100000 /dev/zero & exit 3"):
+            process = self.start(*args)
+            self.expect_exit(process, 3)
+            self.expect(process.stdout, bytes(100000))
+
     def test_many_short_turns(self):
         for args in both_modes("exec cat"):
             process = self.start(*args)
