@@ -83,8 +83,8 @@ def converse(channel, fd, cue, waits_for_exit):
 
 
 class Unread(Case):
-    def test_no_byte_is_lost(self):
-        cues = [signal.SIGTERM, signal.SIGINT, signal.SIGHUP, signal.SIGQUIT]
+    def test_the_exit_comes_and_no_byte_is_lost(self):
+        cues = [0, signal.SIGUSR1, signal.SIGTERM, signal.SIGINT, signal.SIGHUP, signal.SIGQUIT]
         cases = [(*output, cue, waits_for_exit)
                  for output, cue, waits_for_exit in itertools.product(OUTPUTS, cues, [False, True])]
         # They mostly sleep, so they all go at once.
