@@ -47,10 +47,12 @@ Recording:
 - Likewise, if the caller's input, a signal and the closing of an output are close together, the helper may get them in another order.
 - SIGTERM, SIGINT, SIGHUP, SIGQUIT, SIGUSR1, SIGUSR2 and SIGALRM are passed on and recorded. With pipes, one that's sent to the whole process group may reach the helper twice.
 - A stream that the helper closes is passed on 50 ms later, unless it has exited by then. After the exit, if the caller leaves one output unread for 2 s, the other is closed. If that's stderr, a failed save shows only in the exit status and `STANDIN_LOG`.
+- The recorder exits once the last output has been unread for 5 s, and writes `unread output`. Replay waits as long as it takes, unless a recording that it started with has that line (2 s) or is `via terminal` (5 s).
 - Output from processes that the helper leaves behind is relayed for 1 s after its exit.
 - Nothing is saved if the recorder is killed or the helper can't start, which exits with 127 or 126 as in a shell. A failed save exits with 125, and so does a helper's death by signal 16, 32 or 33.
 - The helper doesn't get variables whose names begin with `STET_`.
-- In both modes, if the caller has sent a signal that stops programs, unread output holds up the exit for only 2 s. A /bin/dd is left behind to deliver it, as it is after a divergence. On a terminal, those last lines may gain a CR.
+- In both modes, if the caller has sent a signal that stops programs, unread output holds up the exit for only 2 s.
+- Whenever either mode exits ahead of its output, a /bin/dd is left behind to deliver that. On a terminal, those last lines may gain a CR.
 - In both modes, if the last 8 KB or less of an output has had no room in its pipe for 500 ms, what's unread there is taken out and written again, tightly packed. That needs /proc and GNU's /bin/dd. Without them, rule 4 only covers a caller that leaves up to 56 KB unread until the exit. If another process is writing to the same pipe just then, its bytes may be reordered.
 
 Terminals:

@@ -18,6 +18,9 @@ pub const caught_signals: [SignalKind] = [:term, :int, :hup, :quit, :usr1, :usr2
 // How long unread output may hold up the exit, when the caller is likely to be waiting for that.
 pub const short_patience = 2s
 
+// The same, when it's as likely to be just slow.
+pub const long_patience = 5s
+
 // Nothing tells a running job that it has been brought to the foreground, so it looks this often.
 const background_check_interval = 250ms
 
@@ -143,6 +146,10 @@ pub fn Caller.has_room(self, sink: Sink) -> Bool {
   )
 }
 
+pub fn Caller.has_backlog(self) -> Bool {
+  @destinations.any(destination => destination.outlet.backlog() > 0)
+}
+
 // Writes now if there's room, so that stdout and stderr keep their order, and queues the rest.
 pub fn Caller.send(edit self, sink: Sink, bytes: [u8]) {
   for edit destination in @destinations {
@@ -240,13 +247,14 @@ pub fn Caller.wake(edit self, wakeup: Wakeup) {
 }
 
 // How long to wait for the last output to be read. A caller that stops a helper by a signal needn't
-// read what's left, and may be waiting for the exit.
+// read what's left, and may be waiting for the exit. So may one with a terminal, since how much
+// that holds depends on how it was written.
 pub fn Caller.patience(self, ending: Ending) -> Duration {
   was_stopped = @signals_received.any(signal => {
     signal is :term | :int | :hup | :quit or ending == :killed(signal)
   })
 
-  if was_stopped { short_patience } else { forever }
+  if was_stopped { short_patience } else if @is_raw { long_patience } else { forever }
 }
 
 // Delivers the queued output. Returns early if there's a cue to take, or if none of it is read for
@@ -256,7 +264,7 @@ pub fn Caller.deliver(edit self, signals: SignalQueue, patience: Duration) {
   claim if old @keeps_input { waiting.read_arrived never called }
 
   @last_activity = Clock.monotonic()
-  while @cues.is_empty() and @destinations.any(destination => destination.outlet.backlog() > 0) {
+  while @cues.is_empty() and @has_backlog() {
     // A caller that's stuck writing to us would never get around to reading.
     if @is_raw { _ = @read() } else { @close(:stdin) }
 

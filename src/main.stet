@@ -122,6 +122,7 @@ fn run_record(place: Path, call: Call, options: RecordOptions) -> Ending {
       helper: call.helper(),
       arguments: call.exact_arguments(),
       link,
+      has_unread_output: caller.has_backlog(),
       steps,
       ending,
     }

@@ -22,6 +22,7 @@ pub fn write(recording: Recording) -> Text {
     :pty | :terminal => add_line(edit text, "via", recording.link.name)
   }
 
+  if recording.has_unread_output { text.add("unread output\n") }
   text.add("\n")
 
   for at, step in recording.steps {
@@ -111,6 +112,7 @@ type Draft {
   link: Link = :pipes,
   has_no_input_line: Bool = false,
   has_input_line: Bool = false,  // one that can't go with `no input`
+  has_unread_output: Bool = false,
   steps: List<Step> = [],
   ending: Ending? = none,
   order: OrderCheck = OrderCheck {},
@@ -132,6 +134,7 @@ pub fn parse(file: [u8]) -> Recording {
     helper,
     arguments: take draft.arguments,
     link: draft.link,
+    has_unread_output: draft.has_unread_output,
     steps: take draft.steps,
     ending,
   }
@@ -161,6 +164,10 @@ fn Draft.add(edit self, line: [u8]) {
       check(rest == "input", "expected `no input`")
       @has_no_input_line = true
       @link = :no_input
+    }
+    "unread" => {
+      check(rest == "output", "expected `unread output`")
+      @has_unread_output = true
     }
     "stdin" if rest == "..." => @add_step(:more_input)
     "stdin" => for piece in take parse_pieces(rest) { @add_step(:input(piece)) }

@@ -49,7 +49,8 @@ test "any conversation reads back" (steps: List<Step>, link: Link, ending: Endin
     if order.admit(step) is none { add_step(edit joined, step) }
   }
 
-  original = Recording { helper: "h", link, steps: joined, ending }
+  has_unread_output = each(false, true)
+  original = Recording { helper: "h", link, has_unread_output, steps: joined, ending }
   expect parse(write(original)) == original
 }
 

@@ -13,6 +13,7 @@ pub type Player {
   candidates: List<Candidate>,
   pub readonly uses_terminal: Bool,
   pub readonly has_input: Bool,
+  pub readonly has_unread_output: Bool,  // whether any recording that it started with does
   // The report, once the conversation can't go on. The candidates are then those that got furthest.
   pub readonly divergence: Text? = none,
   // All the acts that it has come to. After a divergence, only the writes are handed out.
@@ -70,6 +71,7 @@ pub fn Player.new(
     fail Failure { message: reports.mixed_input(saved) }
   }
 
+  has_unread_output = saved.any(one => one.recording.has_unread_output)
   var candidates = List<Candidate>()
   for one in take saved {
     candidates.push(
@@ -77,7 +79,7 @@ pub fn Player.new(
     )
   }
 
-  Player { candidates, uses_terminal, has_input }
+  Player { candidates, uses_terminal, has_input, has_unread_output }
 }
 
 fn with_enter_as_newline(take saved: Saved) -> Saved {

@@ -62,6 +62,7 @@ pub data Recording {
   helper: Text,  // The helper's file name, without its folder.
   arguments: List<List<Piece>> = [],
   link: Link = :pipes,
+  has_unread_output: Bool = false,  // The caller read the last of it only after the exit, if ever.
   steps: List<Step> = [],
   ending: Ending,
 }

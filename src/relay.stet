@@ -5,7 +5,7 @@
 // reader does.
 import exec
 import sockets { SignalQueue }
-import ./caller { Caller, short_patience }
+import ./caller { Caller, long_patience, short_patience }
 import ./helper { Helper }
 import ./recording { Cue, Ending, Sink, Step, Stream, add_step }
 import ./waiting { chunk_bytes }
@@ -175,17 +175,18 @@ fn Relay.pass_last_output(edit self, edit caller: Caller, signals: SignalQueue) 
   }
 }
 
+// Our queues let the helper write more than the caller had room for. Without them it might have
+// exited all the same, so the wait for the caller to read is never endless.
 fn Relay.deliver(edit self, edit caller: Caller, signals: SignalQueue, ending: Ending) {
   loop {
     caller.deliver(signals, short_patience)
-    if caller.has_cues() {
-      @pass_cues(edit caller)
-    } else if sinks.all(sink => caller.has_room(sink))
-        or caller.patience(ending) <= short_patience {
-      return
-    } else {
+    if caller.has_backlog() and not caller.has_cues() and caller.patience(ending) > short_patience {
       @close_finished_outputs(edit caller)
+      caller.deliver(signals, long_patience - short_patience)
     }
+
+    if not caller.has_cues() { return }
+    @pass_cues(edit caller)
   }
 }
 

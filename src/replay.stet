@@ -34,7 +34,11 @@ pub fn play(
   loop {
     listen(edit player, edit caller)
     ending = perform(edit player, edit caller)
-    if ending is some(reached) { caller.deliver(signals, caller.patience(reached)) }
+    if ending is some(reached) {
+      // Otherwise, a caller that would hang the real helper by not reading hangs this one too.
+      patience = if player.has_unread_output { short_patience } else { caller.patience(reached) }
+      caller.deliver(signals, patience)
+    }
 
     // Whatever the caller does now comes after the recording's end, or is news to the player.
     cues = caller.take_cues()

@@ -102,6 +102,10 @@ class Replay(Case):
         self.expect(process.stdout, b"x" * 300_000)
         self.expect_exit(process, 0)
 
+    def test_a_caller_that_would_hang_the_helper_by_not_reading_is_not_let_off(self):
+        self.write_recording("a", f'stdout "{"x" * 300_000}"', "exit 0")
+        self.assertRaises(subprocess.TimeoutExpired, self.start(*REPLAY).wait, 6)
+
     def test_merged_outputs_keep_their_order(self):
         self.write_recording("a", *[f'stdout "{"o" * 9000}"', 'stderr "e"'] * 50, "exit 0")
         process = self.start(*REPLAY, stderr=subprocess.STDOUT)
