@@ -4,6 +4,7 @@ import glob
 import os
 import signal
 import socket
+import subprocess
 import time
 import unittest
 
@@ -104,6 +105,13 @@ class Record(Case):
                 ours.shutdown(socket.SHUT_WR)
                 self.expect(ours, b"aend\n")
                 self.expect_exit(process, 0)
+
+    def test_merged_outputs_keep_the_helpers_order(self):
+        for args in both_modes('echo one; echo oops >&2; printf "> "; read a'):
+            process = self.start(*args, stderr=subprocess.STDOUT)
+            self.expect(process.stdout, b"one\noops\n> ")
+            process.stdin.write(b"\n")
+            self.expect_exit(process, 0)
 
     def test_a_killed_recorder_leaves_the_old_recording(self):
         record, _ = both_modes("cat", "--name", "cat")
