@@ -79,6 +79,10 @@ class Helper(Actor):
         poll.register(self.fds[stream], select.POLLERR)
         poll.poll()
 
+    def write_to(self, fd):
+        """With 2>&1, either descriptor will do for the output."""
+        self.fds[STDOUT] = fd
+
     def save(self):
         with open(sys.argv[2], "w") as file:
             json.dump(self.seen, file)

@@ -31,10 +31,10 @@ class Play:
     on timing, so without the recorder the play always finishes, and in the same way.
     """
 
-    def __init__(self, seed):
+    def __init__(self, seed, is_merged):
         self.random = random.Random(seed)
         self.caller, self.helper = [], []
-        self.open = [STDIN, STDOUT, STDERR]
+        self.open = [STDIN, STDOUT] if is_merged else [STDIN, STDOUT, STDERR]
         self.unread, self.pages = [0, 0, 0], [0, 0, 0]
         self.can_replay = True
 
@@ -45,6 +45,9 @@ class Play:
         for _ in range(self.random.randrange(10)):
             self.random.choice(scenes)()
         self.end()
+        if is_merged:
+            self.helper = [line for step in self.helper
+                           for line in (["write_to", self.random.choice([STDOUT, STDERR])], step)]
 
     def size(self):
         edge = self.random.choice([1, PAGE, PAGES * PAGE, 2 * PAGES * PAGE, 3 * PAGES * PAGE])
@@ -186,10 +189,11 @@ class Play:
 
 
 class Caller(actor.Actor):
-    def __init__(self, command):
+    def __init__(self, command, is_merged):
         (theirs, ours), output, errors = os.pipe(), os.pipe(), os.pipe()
         self.process = subprocess.Popen(
-            command, stdin=theirs, stdout=output[1], stderr=errors[1], start_new_session=True)
+            command, stdin=theirs, stdout=output[1], stderr=output[1] if is_merged else errors[1],
+            start_new_session=True)
         for fd in theirs, output[1], errors[1]:
             os.close(fd)
         super().__init__({STDIN: ours, STDOUT: output[0], STDERR: errors[0]})
@@ -229,9 +233,11 @@ def take_notes(path):
         return notes
 
 
-def perform(seed):
+def perform(draw):
     """Returns what the caller and the helper saw, each way that the play was held."""
-    play, script, notes, tapes = Play(seed), f"{seed}.json", f"{seed}.seen", f"{seed}.tapes"
+    seed, is_merged = draw
+    play = Play(seed, is_merged)
+    script, notes, tapes = [f"{seed}-{is_merged}.{kind}" for kind in ["json", "seen", "tapes"]]
     with open(script, "w") as file:
         json.dump(play.helper, file)
     ways = {"direct": [], "recorded": [PROGRAM, "record", tapes]}
@@ -239,7 +245,7 @@ def perform(seed):
         # On a busy machine, the caller can seem to go quiet at any point.
         ways["replayed"] = [PROGRAM, "replay", "--settle", "1m", tapes]
     return {
-        way: (Caller([*prefix, *HELPER, script, notes]).run(play.caller), take_notes(notes))
+        way: (Caller([*prefix, *HELPER, script, notes], is_merged).run(play.caller), take_notes(notes))
         for way, prefix in ways.items()}
 
 
@@ -247,10 +253,11 @@ class Drawn(Case):
     maxDiff = None
 
     def test_the_recorder_changes_nothing_that_either_side_sees(self):
+        draws = [(seed, False) for seed in SEEDS] + [(seed, True) for seed in SEEDS[::4]]
         # With threads, one play's child would hold another's pipes open until its exec.
         with multiprocessing.get_context("fork").Pool(4) as pool:
-            for seed, seen in zip(SEEDS, pool.imap(perform, SEEDS)):
-                with self.subTest(seed=seed):
+            for (seed, is_merged), seen in zip(draws, pool.imap(perform, draws)):
+                with self.subTest(seed=seed, is_merged=is_merged):
                     self.assertNotIn(["stuck"], seen["direct"][0])
                     self.assertIsNotNone(seen["direct"][1])
                     self.assertEqual(seen["recorded"], seen["direct"])
