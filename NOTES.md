@@ -29,7 +29,8 @@ Choosing and replaying:
 - Each replay reads every `.rec` file in the folder, and fails if one is damaged.
 - If the same call was recorded twice with different answers, replay fails and names both recordings. Tests that need both answers use a folder for each.
 - If one recording replies where another, so far the same, waits for more input, the stand-in waits for the caller to go quiet, and then follows the one that replies. If more input comes after all, it fails and doesn't change its mind.
-- Whether a call's recordings disagree about `no input` is judged after the arguments and the terminal have narrowed them. So a caller with a terminal still gets a `via terminal` recording in preference to a `no input` one.
+- Whether a call's recordings disagree about `no input` is judged after the arguments, the terminal and `merged outputs` have narrowed them. So a caller with a terminal still gets a `via terminal` recording in preference to a `no input` one.
+- A caller with merged outputs gets the `merged outputs` recordings for its arguments, or the others if there are none.
 - Replies that were due before a divergence are still given, as far as the remaining recordings agree.
 - Input beyond a recording's end is a divergence if it has arrived when the last replies are due. The stand-in doesn't wait to see whether any comes.
 - The end of input is accepted once all the input has come, even if the recording doesn't have it, unless it's too early.
@@ -43,7 +44,7 @@ Recording:
 - With `--no-input`, the helper's input is a pipe that has already ended.
 - For `--vary uuid`, the helper has said a UUID if it wrote it on either output, in either case, even inside a longer number.
 - A UUID that the caller said with output in the middle of it, or next to a digit, can't be marked there. So it's left unmarked everywhere.
-- stdout and stderr are in the order that the recorder saw them. For writes that are close together, that may not be the helper's order.
+- Unless they're merged, stdout and stderr are in the order that the recorder saw them. For writes that are close together, that may not be the helper's order.
 - Likewise, if the caller's input, a signal and the closing of an output are close together, the helper may get them in another order.
 - SIGTERM, SIGINT, SIGHUP, SIGQUIT, SIGUSR1, SIGUSR2 and SIGALRM are passed on and recorded. With pipes, one that's sent to the whole process group may reach the helper twice.
 - A stream that the helper closes is passed on 50 ms later, unless it has exited by then. After the exit, if the caller leaves one output unread for 2 s, the other is closed. If that's stderr, a failed save shows only in the exit status and `STANDIN_LOG`.

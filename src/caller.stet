@@ -4,6 +4,7 @@ import file_details
 import io
 import net { ConnId }
 import sockets { SignalQueue }
+import system { FileKind }
 import unix { SignalKind }
 import ./courier
 import ./failure { Failure }
@@ -73,21 +74,21 @@ fn path_of(sink: Sink) -> Path {
   if sink is :stdout { "/proc/self/fd/1" } else { "/proc/self/fd/2" }
 }
 
-// Without /proc they're taken to be apart, which only affects their order when one is full.
+// Without /proc they're taken to be apart, which only affects their order.
 fn outputs_are_shared() -> Bool {
   io.is_same_file(path_of(:stdout), path_of(:stderr)) catch _ { false }
 }
 
 fn piped_sinks() -> List<Sink> {
   var sinks = List<Sink>()
-  if is_pipe(path_of(:stdout)) { sinks.push(:stdout) }
-  if is_pipe(path_of(:stderr)) { sinks.push(:stderr) }
+  if kind_of(:stdout) == :pipe { sinks.push(:stdout) }
+  if kind_of(:stderr) == :pipe { sinks.push(:stderr) }
   sinks
 }
 
-// Without /proc the answer is no, and a closing is noticed at the next write.
-fn is_pipe(path: Path) -> Bool {
-  (file_details.metadata(path, true)?.kind == :pipe) catch _ { false }
+// Without /proc it's unknown, and a closing is noticed at the next write.
+fn kind_of(sink: Sink) -> FileKind {
+  (file_details.metadata(path_of(sink), true)?.kind else FileKind.unknown) catch _ { :unknown }
 }
 
 pub fn Caller.has_terminal(self) -> Bool {
@@ -117,6 +118,11 @@ pub fn Caller.window_size(self) -> (Int, Int)? {
 pub fn Caller.take_resize(edit self) -> Bool { replace(edit @was_resized, false) }
 
 pub fn Caller.has_merged_outputs(self) -> Bool { @destinations.size == 1 }
+
+// Whether it may read the two outputs as one. Sharing a terminal or /dev/null doesn't suggest that.
+pub fn Caller.captures_merged_outputs(self) -> Bool {
+  @has_merged_outputs() and kind_of(:stdout) is not :char_device
+}
 
 // From now on, its input is neither read nor waited for. It isn't closed either, since whoever is
 // writing to it would have had until the helper's exit.

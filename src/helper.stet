@@ -25,12 +25,12 @@ type InputState = open | ending | closed
 // modes, so it's pressed again this often.
 const eof_key_interval = 250ms
 
-pub fn piped() -> exec.Start {
+pub fn piped(merges_outputs: Bool) -> exec.Start {
   // In our process group it can still prompt on the terminal, as it could without us.
   exec.Start {
     input: :pipe,
     output: :pipe,
-    error: :pipe,
+    error: if merges_outputs { :same_as_output } else { :pipe },
     group: :inherit,
     passes_inherited_fds: true,
   }
@@ -87,7 +87,7 @@ pub fn Helper.start(program: Str, arguments: [Text], options: exec.Start) -> Hel
     input: Outlet.new(input),
     terminal,
     outputs,
-    has_merged_errors: options.error is :terminal,
+    has_merged_errors: options.error is not :pipe,
   }
 }
 

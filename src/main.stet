@@ -30,7 +30,7 @@ type Command =
 
 data RecordOptions {
   pty: Bool,              // give the helper a pseudo-terminal, even if the caller has no terminal
-  pipes: Bool,            // give the helper pipes, even if the caller has a terminal
+  pipes: Bool,            // give the helper a pipe for each stream, whatever the caller has
   no_input: Bool,         // give the helper pipes and an empty input, and never read the caller's
   vary: List<vary.Kind>,  // mark each such detail in the arguments and input as changing
   name: Name?,            // save it as NAME.rec, replacing any such recording
@@ -106,8 +106,12 @@ fn run_record(place: Path, call: Call, options: RecordOptions) -> Ending {
   with_caller((edit caller, signals) => {
     link = link_for(caller.has_terminal(), options.pipes, options.pty, options.no_input)
     if link is :no_input { caller.leave_input() }
+
+    // Only a shared pipe can show the order of the helper's writes.
+    has_merged_outputs =
+      link is :pipes | :no_input and caller.captures_merged_outputs() and not options.pipes
     start = match link {
-      :pipes | :no_input => helper.piped()
+      :pipes | :no_input => helper.piped(has_merged_outputs)
       :pty => helper.on_new_terminal()
       :terminal => helper.on_copy_of_terminal(
         caller.make_raw(),
@@ -122,6 +126,7 @@ fn run_record(place: Path, call: Call, options: RecordOptions) -> Ending {
       helper: call.helper(),
       arguments: call.exact_arguments(),
       link,
+      has_merged_outputs,
       has_unread_output: caller.has_backlog(),
       steps,
       ending,
@@ -141,7 +146,8 @@ fn run_replay(place: Path, call: Call, options: ReplayOptions) -> Ending {
       fail Failure { message: "{place} has no recording of {call.helper()}" }
     }
 
-    var player = Player.new(saved, call.arguments, caller.has_terminal())
+    var player =
+      Player.new(saved, call.arguments, caller.has_terminal(), caller.has_merged_outputs())
     if not player.has_input { caller.leave_input() }
     if player.uses_terminal { _ = caller.make_raw() }
     timing = replay.Timing { settle: options.settle, timeout: options.timeout else forever }

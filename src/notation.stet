@@ -22,6 +22,7 @@ pub fn write(recording: Recording) -> Text {
     :pty | :terminal => add_line(edit text, "via", recording.link.name)
   }
 
+  if recording.has_merged_outputs { text.add("merged outputs\n") }
   if recording.has_unread_output { text.add("unread output\n") }
   text.add("\n")
 
@@ -112,6 +113,7 @@ type Draft {
   link: Link = :pipes,
   has_no_input_line: Bool = false,
   has_input_line: Bool = false,  // one that can't go with `no input`
+  has_merged_outputs: Bool = false,
   has_unread_output: Bool = false,
   steps: List<Step> = [],
   ending: Ending? = none,
@@ -134,6 +136,7 @@ pub fn parse(file: [u8]) -> Recording {
     helper,
     arguments: take draft.arguments,
     link: draft.link,
+    has_merged_outputs: draft.has_merged_outputs,
     has_unread_output: draft.has_unread_output,
     steps: take draft.steps,
     ending,
@@ -164,6 +167,10 @@ fn Draft.add(edit self, line: [u8]) {
       check(rest == "input", "expected `no input`")
       @has_no_input_line = true
       @link = :no_input
+    }
+    "merged" => {
+      check(rest == "outputs", "expected `merged outputs`")
+      @has_merged_outputs = true
     }
     "unread" => {
       check(rest == "output", "expected `unread output`")

@@ -50,7 +50,16 @@ test "any conversation reads back" (steps: List<Step>, link: Link, ending: Endin
   }
 
   has_unread_output = each(false, true)
-  original = Recording { helper: "h", link, has_unread_output, steps: joined, ending }
+  has_merged_outputs = each(false, true)
+  original = Recording {
+    helper: "h",
+    link,
+    has_merged_outputs,
+    has_unread_output,
+    steps: joined,
+    ending,
+  }
+
   expect parse(write(original)) == original
 }
 

@@ -48,11 +48,13 @@ pub proof fn replies_were_due(player: Player, at: Int, sink: Sink) {
 }
 
 // Starts with those of the helper's recordings whose arguments fit. A terminal's recordings are
-// only for a caller that has a terminal, and if there are any, it gets no others.
+// only for a caller that has a terminal, and if there are any, it gets no others. The same goes for
+// merged outputs.
 pub fn Player.new(
   take saved: List<Saved>,
   arguments: [Text],
   has_terminal: Bool = false,
+  has_merged_outputs: Bool = false,
 ) -> Player {
   if not saved.any(one => fits(one, arguments)) {
     fail Failure { message: reports.unknown_arguments(saved, arguments) }
@@ -63,6 +65,14 @@ pub fn Player.new(
   saved.retain(one => (one.recording.link is :terminal) == uses_terminal)
   if saved.is_empty() {
     fail Failure { message: "this call was recorded on a terminal, but the caller has none now" }
+  }
+
+  is_merged = has_merged_outputs and saved.any(one => one.recording.has_merged_outputs)
+  saved.retain(one => one.recording.has_merged_outputs == is_merged)
+  if saved.is_empty() {
+    fail Failure {
+      message: "this call was recorded with 2>&1, but the caller's outputs are apart now",
+    }
   }
 
   // Only the input could tell these apart, and it may not be ours to read.

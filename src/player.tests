@@ -2,14 +2,19 @@ import ./notation
 import ./recording { Recording, Step }
 
 // Each recording is given as its lines, with semicolons between them. They're named 1, 2 and so on.
-fn player_of(recordings: [Str], arguments: [Text] = [], has_terminal: Bool = false) -> Player {
+fn player_of(
+  recordings: [Str],
+  arguments: [Text] = [],
+  has_terminal: Bool = false,
+  has_merged_outputs: Bool = false,
+) -> Player {
   var saved = List<Saved>()
   for at, lines in recordings {
     text = "standin recording 1\nhelper \"h\"\n" + lines.replace("; ", "\n")
     saved.push(Saved { name: "{at + 1}", recording: notation.parse(text) })
   }
 
-  Player.new(saved, arguments, has_terminal)
+  Player.new(saved, arguments, has_terminal, has_merged_outputs)
 }
 
 // Returns all that's due: output as it is, and anything else in brackets.
@@ -155,6 +160,16 @@ test "a terminal's recording is for a terminal, where Enter is either CR or LF" 
   expect person.answer(each("a\r", "a\n")) == "typed[exit 0]"
   expect script.answer("a\n") == "" and script.divergence is not none
   expect player_of([typed]) fails Failure { .. }
+}
+
+test "a recording with merged outputs is only for a caller that merges them" {
+  merged = `merged outputs; stdout "ab"; exit 0`
+  apart = `stderr "b"; stdout "a"; exit 0`
+  var both = player_of([merged, apart], has_merged_outputs: true)
+  var older = player_of([apart], has_merged_outputs: true), plain = player_of([merged, apart])
+  expect both.said() == "ab[exit 0]"
+  expect older.said() == "ba[exit 0]" and plain.said() == "ba[exit 0]"
+  expect player_of([merged]) fails Failure { .. }
 }
 
 test "the recordings that a replay starts with have to agree about `no input`" {

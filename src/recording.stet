@@ -62,7 +62,8 @@ pub data Recording {
   helper: Text,  // The helper's file name, without its folder.
   arguments: List<List<Piece>> = [],
   link: Link = :pipes,
-  has_unread_output: Bool = false,  // The caller read the last of it only after the exit, if ever.
+  has_merged_outputs: Bool = false,  // They shared a pipe, so the errors are part of stdout.
+  has_unread_output: Bool = false,   // The caller read the last of it only after the exit, if ever.
   steps: List<Step> = [],
   ending: Ending,
 }

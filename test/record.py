@@ -113,6 +113,14 @@ class Record(Case):
             process.stdin.write(b"\n")
             self.expect_exit(process, 0)
 
+    def test_a_merged_recording_is_not_split_by_guessing(self):
+        script = "echo out; echo err >&2"
+        record, replay = both_modes(script)
+        self.call(*record, stderr=subprocess.STDOUT)
+        self.assertEqual(self.call(*replay)[:2], (DIVERGED, b""))
+        self.call(*both_modes(script, "--pipes")[0], stderr=subprocess.STDOUT)
+        self.assertEqual(self.call(*replay), (0, b"out\n", b"err\n"))
+
     def test_a_killed_recorder_leaves_the_old_recording(self):
         record, _ = both_modes("cat", "--name", "cat")
         self.call(*record, input=b"old")
