@@ -89,6 +89,14 @@ class Record(Case):
             process.send_signal(signal.SIGUSR1)
             self.expect_exit(process, 0)
 
+    def test_the_helper_closes_a_descriptor_to_say_that_it_is_ready(self):
+        ours, theirs = os.pipe()
+        script = f"exec {theirs}>&-; read a"
+        self.start("record", "tapes", "bash", "-c", script, pass_fds=[theirs])
+        os.close(theirs)
+        with open(ours, "rb") as ready:
+            self.expect_end(ready)
+
     def test_the_caller_closes_the_output(self):
         for args in both_modes("echo a; sleep 1; echo b"):
             process = self.start(*args)
