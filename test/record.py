@@ -5,6 +5,7 @@ import os
 import signal
 import socket
 import subprocess
+import sys
 import time
 import unittest
 
@@ -96,6 +97,24 @@ class Record(Case):
         os.close(theirs)
         with open(ours, "rb") as ready:
             self.expect_end(ready)
+
+    def test_each_extra_descriptor_is_the_helpers_alone(self):
+        script = ("import os, sys\nfor fd in map(int, sys.argv[1:]):\n"
+                  "  input(); os.write(fd, b'%d' % os.get_blocking(fd)); os.close(fd)\ninput()")
+        for option in ["--pipes", "--pty"]:
+            with self.subTest(option):
+                pairs = [os.pipe() for _ in range(40)]
+                pairs += [[end.detach() for end in socket.socketpair()] for _ in range(40)]
+                ours = [self.enterContext(open(fd, "rb")) for fd, _ in pairs]
+                theirs = [fd for _, fd in pairs]
+                process = self.start("record", option, "tapes", sys.executable, "-c", script,
+                                     *map(str, theirs), pass_fds=theirs)
+                for fd in theirs:
+                    os.close(fd)
+                for stream in ours:
+                    process.stdin.write(b"\n")
+                    self.expect(stream, b"1")
+                    self.expect_end(stream)
 
     def test_the_caller_closes_the_output(self):
         for args in both_modes("echo a; sleep 1; echo b"):
