@@ -51,6 +51,7 @@ Recording:
 - The recorder exits once the last output has been unread for 5 s, and writes `unread output`. Replay waits as long as it takes, unless a recording that it started with has that line (2 s) or is `via terminal` (5 s).
 - Output from processes that the helper leaves behind is relayed for 1 s after its exit.
 - Nothing is saved if the recorder is killed or the helper can't start, which exits with 127 or 126 as in a shell. A failed save exits with 125, and so does a helper's death by signal 16, 32 or 33.
+- The helper gets the caller's descriptors above 2. What it does with them isn't recorded, and in replay they stay open until the exit.
 - The helper doesn't get variables whose names begin with `STET_`.
 - In both modes, if the caller has sent a signal that stops programs, unread output holds up the exit for only 2 s.
 - Whenever either mode exits ahead of its output, a /bin/dd is left behind to deliver that. On a terminal, those last lines may gain a CR.

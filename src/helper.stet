@@ -1,6 +1,8 @@
 // The real helper, running as a child process.
 import exec
+import io
 import net { ConnId }
+import system
 import unix { SignalKind }
 import ./failure { Failure }
 import ./outlet { Outlet }
@@ -74,6 +76,7 @@ pub fn Helper.start(program: Str, arguments: [Text], options: exec.Start) -> Hel
     }
   }
 
+  close_inherited_descriptors()
   input = Exec.stream(child, :input) else panic("its input is ours to write")
   var outputs = Map<Sink, ConnId>()
   terminal: ConnId? = if options.input is :terminal { input } else { none }
@@ -88,6 +91,17 @@ pub fn Helper.start(program: Str, arguments: [Text], options: exec.Start) -> Hel
     terminal,
     outputs,
     has_merged_errors: options.error is not :pipe,
+  }
+}
+
+// The helper has the caller's descriptors above 2, and our copies would hide its closing of them.
+// Without /proc they stay open.
+fn close_inherited_descriptors() {
+  names = io.list_names("/proc/self/fd") catch _ { return }
+  for name in names {
+    if name is not "0" | "1" | "2" and Exec.inherited(system.any_setting(name)) is :ok(conn) {
+      Net.close(conn)
+    }
   }
 }
 
