@@ -78,6 +78,13 @@ class Record(Case):
             self.expect(process.stdout, b"bye\n")
             self.expect_exit(process, 4)
 
+    def test_a_piped_helper_is_told_to_redraw(self):
+        record, _ = both_modes('trap "exit 4" WINCH; echo up; while :; do sleep 0.05; done')
+        process = self.start(*record)
+        self.expect(process.stdout, b"up\n")
+        process.send_signal(signal.SIGWINCH)
+        self.expect_exit(process, 4)
+
     def test_the_helper_closes_its_streams(self):
         script = 'trap "exit 0" USR1; exec >&-; read a; exec <&- 2>&-; while :; do sleep 0.05; done'
         for args in both_modes(script):
