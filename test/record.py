@@ -85,6 +85,21 @@ class Record(Case):
         process.send_signal(signal.SIGWINCH)
         self.expect_exit(process, 4)
 
+    def test_every_signal_that_can_be_passed_on_is(self):
+        # NOTES.md says why these aren't.
+        left_out = "KILL STOP TSTP TTIN TTOU CHLD PIPE XFSZ ABRT TRAP ILL BUS FPE SEGV SYS STKFLT"
+        numbers = sorted(signal.valid_signals() - {signal.Signals["SIG" + n] for n in left_out.split()})
+        script = ("import os, signal\nall = signal.valid_signals()\n"
+                  "signal.pthread_sigmask(signal.SIG_BLOCK, all); os.write(1, b'>')\n"
+                  f"for _ in range({len(numbers)}): os.write(1, b'%d,' % signal.sigwait(all))")
+        for mode in [["record"], ["replay"], ["record", "--pty"]]:
+            process = self.start(*mode, "tapes", sys.executable, "-c", script)
+            self.expect(process.stdout, b">")
+            for number in numbers:
+                process.send_signal(number)
+                self.expect(process.stdout, b"%d," % number)
+            self.expect_exit(process, 0)
+
     def test_the_helper_closes_its_streams(self):
         script = 'trap "exit 0" USR1; exec >&-; read a; exec <&- 2>&-; while :; do sleep 0.05; done'
         for args in both_modes(script):

@@ -92,6 +92,13 @@ class CallerWithTerminal(Case):
         resize(terminal, 11, 22)
         self.expect(terminal, b"11 22\r\n")
 
+    def test_a_redraw_at_the_same_size_reaches_the_helper(self):
+        record, _ = both_modes('trap "stty size; exit" WINCH; echo up; while :; do sleep 0.05; done')
+        process, terminal = self.start_on_terminal(record)
+        self.expect(terminal, b"up\r\n")
+        process.send_signal(signal.SIGWINCH)
+        self.expect(terminal, b"30 100\r\n")
+
     def test_keys_typed_ahead_match_keys_typed_later(self):
         record, replay = both_modes("cat > /dev/null; exit 7")
         process, _ = self.start_on_terminal(record, typed_ahead=b"a\r\x04")
