@@ -46,7 +46,8 @@ Recording:
 - A UUID that the caller said with output in the middle of it, or next to a digit, can't be marked there. So it's left unmarked everywhere.
 - Unless they're merged, stdout and stderr are in the order that the recorder saw them. For writes that are close together, that may not be the helper's order.
 - Likewise, if the caller's input, a signal and the closing of an output are close together, the helper may get them in another order.
-- SIGTERM, SIGINT, SIGHUP, SIGQUIT, SIGUSR1, SIGUSR2 and SIGALRM are passed on and recorded. With pipes, one that's sent to the whole process group may reach the helper twice.
+- Signals are passed on and recorded. SIGWINCH and SIGCONT are only passed on, and replay ignores them. SIGCHLD and SIGTSTP act on the recorder itself, as do those that Stet can't catch: SIGKILL, SIGSTOP, SIGTTIN, SIGTTOU, SIGPIPE, SIGURG, SIGXFSZ, SIGABRT and the faults.
+- With pipes, a signal that's sent to the whole process group may reach the helper twice.
 - A stream that the helper closes is passed on 50 ms later, unless it has exited by then. After the exit, if the caller leaves one output unread for 2 s, the other is closed. If that's stderr, a failed save shows only in the exit status and `STANDIN_LOG`.
 - The recorder exits once the last output has been unread for 5 s, and writes `unread output`. Replay waits as long as it takes, unless a recording that it started with has that line (2 s) or is `via terminal` (5 s).
 - Output from processes that the helper leaves behind is relayed for 1 s after its exit.

@@ -13,8 +13,9 @@ import ./outlet { Outlet }
 import ./recording { Cue, Ending, Sink, Stream }
 import ./waiting { Arrival, Wakeup, Watch }
 
-// All of these but :winch count as part of the conversation.
-pub const caught_signals: [SignalKind] = [:term, :int, :hup, :quit, :usr1, :usr2, :alrm, :winch]
+// SIGCHLD is about our own children, and SIGTSTP has to stop us for the shell to go on.
+pub const caught_signals: List<SignalKind> =
+  SignalKind.all.filter(signal => signal.can_be_received and signal is not :chld | :tstp)
 
 // How long unread output may hold up the exit, when the caller is likely to be waiting for that.
 pub const short_patience = 2s
@@ -41,7 +42,7 @@ pub type Caller {
   pub readonly keeps_input: Bool = false,  // whether its input is for someone else
   pub readonly is_raw: Bool = false,       // whether we've taken over its terminal
   typed_ahead: List<u8> = [],
-  was_resized: Bool = false,
+  asides: List<SignalKind> = [],
   cues: List<Cue> = [],  // those that haven't been taken yet
   signals_received: Set<SignalKind> = Set(),
   pub readonly last_activity: MonotonicTime,
@@ -115,7 +116,9 @@ pub fn Caller.window_size(self) -> (Int, Int)? {
   (rows, columns)
 }
 
-pub fn Caller.take_resize(edit self) -> Bool { replace(edit @was_resized, false) }
+// Returns the new signals that aren't part of the conversation, since a window or a shell may send
+// them at any time.
+pub fn Caller.take_asides(edit self) -> List<SignalKind> { replace(edit @asides, []) }
 
 pub fn Caller.has_merged_outputs(self) -> Bool { @destinations.size == 1 }
 
@@ -236,15 +239,18 @@ pub fn Caller.watch(self, reads: Bool, watched: [Sink]) -> Watch {
   watch
 }
 
-pub fn Caller.wake(edit self, wakeup: Wakeup) {
-  if wakeup.signal is some(:winch) {
-    @was_resized = true
-  } else if wakeup.signal is some(signal) {
+fn Caller.receive(edit self, signal: SignalKind) {
+  if signal is :winch | :cont {
+    @asides.push_unique(signal)
+  } else {
     @cues.push(:signal(signal))
     @signals_received.add(signal)
     @last_activity = Clock.monotonic()
   }
+}
 
+pub fn Caller.wake(edit self, wakeup: Wakeup) {
+  if wakeup.signal is some(signal) { @receive(signal) }
   for at in 0..@destinations.size {
     if wakeup.closed.has(@destinations[at].sinks[0]) { @hang_up(at) }
   }

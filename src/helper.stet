@@ -175,8 +175,10 @@ pub fn Helper.has_open_output(self) -> Bool { not @outputs.is_empty() }
 // This fails only if the helper has exited or become another user, when the caller's would too.
 pub fn Helper.signal(self, signal: SignalKind) { _ = Exec.signal(@child, signal, false) }
 
-pub fn Helper.resize(self, rows: Int, columns: Int) {
-  if @terminal is some(terminal) { _ = Exec.resize(terminal, rows, columns) }
+// Returns whether its terminal's size has changed, which sends it SIGWINCH.
+pub fn Helper.resize(self, size: (Int, Int)?) -> Bool {
+  (some(terminal), some((rows, columns))) = (@terminal, size) else return false
+  Exec.window_size(terminal) != :ok(rows, columns) and Exec.resize(terminal, rows, columns) is :done
 }
 
 // Adds what to wait for: output on `sinks`, and room in its input or the closing of that.

@@ -68,8 +68,9 @@ pub fn run(take helper: Helper, edit caller: Caller, signals: SignalQueue) -> (L
 fn Relay.note(edit self, take step: Step) { add_step(edit @steps, step) }
 
 fn Relay.pass_cues(edit self, edit caller: Caller) {
-  if caller.take_resize() and caller.window_size() is some((rows, columns)) {
-    @helper.resize(rows, columns)
+  for signal in caller.take_asides() {
+    if signal is :winch and @helper.resize(caller.window_size()) { continue }
+    @helper.signal(signal)
   }
 
   for cue in caller.take_cues() {

@@ -87,7 +87,7 @@ class Record(Case):
 
     def test_every_signal_that_can_be_passed_on_is(self):
         # NOTES.md says why these aren't.
-        left_out = "KILL STOP TSTP TTIN TTOU CHLD PIPE XFSZ ABRT TRAP ILL BUS FPE SEGV SYS STKFLT"
+        left_out = "KILL STOP TSTP TTIN TTOU CHLD PIPE URG XFSZ ABRT TRAP ILL BUS FPE SEGV SYS STKFLT"
         numbers = sorted(signal.valid_signals() - {signal.Signals["SIG" + n] for n in left_out.split()})
         script = ("import os, signal\nall = signal.valid_signals()\n"
                   "signal.pthread_sigmask(signal.SIG_BLOCK, all); os.write(1, b'>')\n"
