@@ -1,5 +1,6 @@
 #!/usr/bin/env python3
 """Replays hand-written recordings over real pipes."""
+import contextlib
 import os
 import signal
 import subprocess
@@ -75,6 +76,17 @@ class Replay(Case):
             process.send_signal(sent)
             self.expect_exit(process, status)
             self.assertEqual(process.stdout.read(), b"down" if status == 0 else b"")
+
+    def test_a_signal_just_before_the_last_input_is_not_overlooked(self):
+        self.write_recording("a", 'stdout "up"', 'stdin "a"', 'stdout "done"', "exit 0")
+        for _ in range(50):
+            process = self.start(*REPLAY)
+            self.expect(process.stdout, b"up")
+            process.terminate()
+            with contextlib.suppress(BrokenPipeError):
+                process.stdin.write(b"a")
+            self.expect_end(process.stdout)
+            self.expect_exit(process, DIVERGED)
 
     def test_a_shorter_recording_answers_only_after_a_pause(self):
         self.write_recording("short", 'stdin "a"', 'stdout "short"', "exit 0")
