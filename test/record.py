@@ -1,5 +1,6 @@
 #!/usr/bin/env python3
 """Records real helpers over pipes. Most tests hold the same conversation again with the replay."""
+import contextlib
 import glob
 import os
 import signal
@@ -77,6 +78,24 @@ class Record(Case):
             process.terminate()
             self.expect(process.stdout, b"bye\n")
             self.expect_exit(process, 4)
+
+    def test_nothing_that_follows_a_fatal_signal_is_answered(self):
+        script = "echo up; read a; echo answered"
+        for name, say in [("input", lambda pipe: pipe.write(b"\n")), ("end", lambda pipe: pipe.close())]:
+            process = self.start("record", name, "sh", "-c", script)
+            self.expect(process.stdout, b"up\n")
+            say(process.stdin)
+            self.expect_exit(process, 0)
+            for mode, status in [(["record", "other"], -signal.SIGTERM), (["replay", name], DIVERGED)]:
+                with self.subTest(name, mode=mode[0]):
+                    for _ in range(100):
+                        with self.start(*mode, "sh", "-c", script) as process:
+                            self.expect(process.stdout, b"up\n")
+                            process.terminate()
+                            with contextlib.suppress(BrokenPipeError):
+                                say(process.stdin)
+                            self.expect_end(process.stdout)
+                            self.expect_exit(process, status)
 
     def test_a_piped_helper_is_told_to_redraw(self):
         record, _ = both_modes('trap "exit 4" WINCH; echo up; while :; do sleep 0.05; done')
