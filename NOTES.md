@@ -45,7 +45,7 @@ Recording:
 - For `--vary uuid`, the helper has said a UUID if it wrote it on either output, in either case, even inside a longer number.
 - A UUID that the caller said with output in the middle of it, or next to a digit, can't be marked there. So it's left unmarked everywhere.
 - Unless they're merged, stdout and stderr are in the order that the recorder saw them. For writes that are close together, that may not be the helper's order.
-- Likewise, if the caller's input, a signal and the closing of an output are close together, the helper may get them in another order.
+- Likewise, if the caller's input, a signal and the closing of an output are close together, the helper may get them in another order. But input never overtakes a signal, in either mode.
 - Signals are passed on and recorded. SIGWINCH and SIGCONT are only passed on, and replay ignores them. SIGCHLD and SIGTSTP act on the recorder itself, as do those that Stet can't catch: SIGKILL, SIGSTOP, SIGTTIN, SIGTTOU, SIGPIPE, SIGURG, SIGXFSZ, SIGABRT and the faults.
 - With pipes, a signal that's sent to the whole process group may reach the helper twice.
 - A stream that the helper closes is passed on 50 ms later, unless it has exited by then. After the exit, if the caller leaves one output unread for 2 s, the other is closed. If that's stderr, a failed save shows only in the exit status and `STANDIN_LOG`.

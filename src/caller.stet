@@ -249,6 +249,11 @@ fn Caller.receive(edit self, signal: SignalKind) {
   }
 }
 
+// A wait that's ended by input may miss a signal that was sent ahead of that input.
+pub fn Caller.collect(edit self, signals: SignalQueue) {
+  while signals.next(wait: 0s) is some(signal) { @receive(signal) }
+}
+
 pub fn Caller.wake(edit self, wakeup: Wakeup) {
   if wakeup.signal is some(signal) { @receive(signal) }
   for at in 0..@destinations.size {

@@ -110,7 +110,9 @@ pub fn Helper.has_room(self) -> Bool { @input_state is :open and @input.backlog(
 
 pub fn Helper.send(edit self, bytes: [u8]) { @input.add(bytes) }
 
-pub fn Helper.end_input(edit self) { @input_state = :ending }
+pub fn Helper.end_input(edit self) {
+  if @input_state is :open { @input_state = :ending }
+}
 
 // Writes the input that there's room for. Returns false if that finds it closed by the helper.
 pub fn Helper.flush(edit self) -> Bool {

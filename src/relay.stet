@@ -51,7 +51,7 @@ pub fn run(take helper: Helper, edit caller: Caller, signals: SignalQueue) -> (L
     // Output comes before input, since what's there already can't be a reply to it.
     relay.pass_cues(edit caller)
     relay.pass_outputs(edit caller)
-    relay.pass_input(edit caller)
+    relay.pass_input(edit caller, signals)
     if relay.helper.has_ended() { break }
 
     relay.pass_closings(edit caller)
@@ -103,12 +103,15 @@ fn Relay.pass_output(edit self, edit caller: Caller, sink: Sink) -> Bool {
   false
 }
 
-fn Relay.pass_input(edit self, edit caller: Caller) {
+fn Relay.pass_input(edit self, edit caller: Caller, signals: SignalQueue) {
   // The second read finds an end that's right behind the input, even if the helper is quick to
   // exit.
   for _ in 0..2 {
     if not @helper.has_room() { break }
-    match caller.read() {
+    arrival = caller.read()
+    caller.collect(signals)
+    @pass_cues(edit caller)
+    match arrival {
       :bytes(bytes) => {
         @note(:input(:exact(bytes)))
         @helper.send(bytes)

@@ -32,7 +32,7 @@ pub fn play(
   claim never uses Caller.send except [perform]
 
   loop {
-    listen(edit player, edit caller)
+    listen(edit player, edit caller, signals)
     ending = perform(edit player, edit caller)
     if ending is some(reached) {
       // Otherwise, a caller that would hang the real helper by not reading hangs this one too.
@@ -59,7 +59,7 @@ spec fn chunks_read() -> Int {
 }
 
 // Takes all the input that has arrived before replying, since it may rule some recordings out.
-fn listen(edit player: Player, edit caller: Caller) {
+fn listen(edit player: Player, edit caller: Caller, signals: SignalQueue) {
   // The player hears just what has been read.
   claim before Player.hear(_, bytes) {
     last Caller.read returned :bytes(arrived) and arrived == bytes
@@ -69,7 +69,10 @@ fn listen(edit player: Player, edit caller: Caller) {
   claim Player.hear.calls.size == chunks_read()
 
   loop {
-    match caller.read() {
+    arrival = caller.read()
+    caller.collect(signals)
+    for cue in caller.take_cues() { player.notice(cue) }
+    match arrival {
       :bytes(bytes) => player.hear(bytes)
       :ended => player.notice(:close(:stdin))
       :nothing => return
