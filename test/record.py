@@ -200,6 +200,14 @@ class Record(Case):
         self.expect_exit(process, -signal.SIGKILL)
         self.assertEqual((os.listdir("tapes"), self.recorded_steps()), (["cat.rec"], before))
 
+    def test_a_full_disk_is_not_taken_for_the_callers_doing(self):
+        record, _ = both_modes("echo hi", "--name", "hi")
+        self.call(*record)
+        before = self.recorded_steps()
+        with open("/dev/full", "wb") as full:
+            self.call(*record, stdout=full)
+        self.assertEqual(self.recorded_steps(), before)
+
     def test_many_at_once_share_a_folder(self):
         for args in both_modes('read a; echo "<$a>"'):
             processes = [self.start(*args) for _ in range(16)]
