@@ -208,6 +208,15 @@ class Record(Case):
             self.call(*record, stdout=full)
         self.assertEqual(self.recorded_steps(), before)
 
+    def test_nothing_is_saved_if_any_output_could_not_be_written(self):
+        open("read_only", "w").close()
+        for path, mode in [("/dev/full", "wb"), ("read_only", "rb")]:
+            for streams in [["stdout"], ["stderr"], ["stdout", "stderr"]]:
+                for script in ["echo a; echo b >&2; exit 3", "seq 99999 >&2; seq 99999"]:
+                    with self.subTest(path, streams=streams, script=script), open(path, mode) as file:
+                        status = self.call(*both_modes(script)[0], **dict.fromkeys(streams, file))[0]
+                        self.assertEqual((status, os.listdir("tapes")), (DIVERGED, []))
+
     def test_many_at_once_share_a_folder(self):
         for args in both_modes('read a; echo "<$a>"'):
             processes = [self.start(*args) for _ in range(16)]
