@@ -51,7 +51,7 @@ Recording:
 - A stream that the helper closes is passed on 50 ms later, unless it has exited by then. After the exit, if the caller leaves one output unread for 2 s, the other is closed. If that's stderr, a failed save shows only in the exit status and `STANDIN_LOG`.
 - The recorder exits once the last output has been unread for 5 s, and writes `unread output`. Replay waits as long as it takes, unless a recording that it started with has that line (2 s) or is `via terminal` (5 s).
 - Output from processes that the helper leaves behind is relayed for 1 s after its exit.
-- Nothing is saved if the recorder is killed or the helper can't start, which exits with 127 or 126 as in a shell. A failed save exits with 125, and so does a helper's death by signal 16, 32 or 33.
+- Nothing is saved if the recorder is killed or the helper can't start, which exits with 127 or 126 as in a shell. Nor is it after output that couldn't be written, as on a full disk, or a helper's death by signal 16, 32 or 33. Those exit with 125, like a failed save.
 - The helper gets the caller's descriptors above 2. What it does with them isn't recorded, and in replay they stay open until the exit.
 - The helper doesn't get variables whose names begin with `STET_`.
 - In both modes, if the caller has sent a signal that stops programs, unread output holds up the exit for only 2 s.

@@ -30,7 +30,17 @@ const background_check_interval = 250ms
 const repack_interval = 500ms
 
 // A place that output goes to. With 2>&1, both sinks share one, which keeps their bytes in order.
-type Destination { sinks: List<Sink>, outlet: Outlet, is_open: Bool = true }
+type Destination { sinks: List<Sink>, outlet: Outlet, can_hang_up: Bool, is_open: Bool = true }
+
+fn Destination.new(take sinks: List<Sink>, conn: ConnId) -> Destination {
+  can_hang_up = match kind_of(sinks[0]) {
+    :file | :block_device => false
+    :char_device => Exec.modes(conn) is :ok(_)
+    else => true
+  }
+
+  Destination { sinks, outlet: Outlet.new(conn), can_hang_up }
+}
 
 pub type Caller {
   conns: Map<Stream, ConnId>,
@@ -42,6 +52,7 @@ pub type Caller {
   pub readonly keeps_input: Bool = false,  // whether its input is for someone else
   pub readonly is_raw: Bool = false,       // whether we've taken over its terminal
   typed_ahead: List<u8> = [],
+  pub readonly lost_output: Sink? = none,  // one that failed, though the caller didn't close it
   asides: List<SignalKind> = [],
   cues: List<Cue> = [],  // those that haven't been taken yet
   signals_received: Set<SignalKind> = Set(),
@@ -60,7 +71,7 @@ pub fn Caller.new() -> Caller {
     [[:stdout], [:stderr]]
   }
 
-  destinations = groups.map(sinks => Destination { sinks, outlet: Outlet.new(conns[sinks[0]]) })
+  destinations = groups.map(sinks => Destination.new(sinks, conns[sinks[0]]))
   Caller { conns, destinations, pipes: piped_sinks(), last_activity: Clock.monotonic() }
 }
 
@@ -201,12 +212,13 @@ fn Caller.shut(edit self, at: Int) {
   @destinations[at].is_open = false
 }
 
-// Takes note that the caller has closed its end of a destination.
+// Takes note that a destination takes no more, usually because the caller has closed its end.
 fn Caller.hang_up(edit self, at: Int) {
   edit destination = @destinations[at]
   if not destination.is_open { return }
 
   destination.is_open = false
+  if not destination.can_hang_up { @lost_output = destination.sinks[0] }
   for sink in destination.sinks { @cues.push(:close(sink)) }
 }
 

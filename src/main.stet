@@ -122,6 +122,10 @@ fn run_record(place: Path, call: Call, options: RecordOptions) -> Ending {
 
     running = Helper.start(call.program, call.arguments, start)
     (steps, ending) = relay.run(running, edit caller, signals)
+    if caller.lost_output is some(sink) {
+      fail Failure { message: "{sink.name} couldn't be written, so nothing was saved" }
+    }
+
     var recording = Recording {
       helper: call.helper(),
       arguments: call.exact_arguments(),
