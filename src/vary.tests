@@ -66,6 +66,33 @@ test "a UUID is marked everywhere that the caller said it, or nowhere" {
   expect marked(lines, [:uuid]) == lines
 }
 
+// Marks a recording, and returns what it then says on stdout to a caller, unless that's refused.
+fn replayed(take recording: Recording, argument: Text, input: Str) -> Text? {
+  mark_details(edit recording, Kind.all)
+  saved = Saved { name: "r", recording: notation.parse(notation.write(recording)) }
+  var player = Player.new([saved], [argument]) catch _ { return none }
+  var said = ""
+  player.hear(input)
+  while player.next_act() is some(:write(sink, bytes)) {
+    if sink is :stdout { said.add(bytes.utf8_lossy()) }
+  }
+
+  if player.divergence is none { said } else { none }
+}
+
+fn recording_of(argument: Str, take steps: List<Step>) -> Recording {
+  Recording { helper: "h", arguments: [[:exact(argument.bytes)]], steps, ending: :exited(0) }
+}
+
+test "a reply repeats a date that an error message interrupted" {
+  steps: List<Step> = [
+    step_on(:stdout, "on 2027-"),
+    step_on(:stderr, "!"),
+    step_on(:stdout, "01-06\n"),
+  ]
+  expect replayed(recording_of("2027-01-06", steps), "2031-12-25", "") == "on 2031-12-25\n"
+}
+
 table Word   | text: Str {
   date       | "2027-01-06"
   other_date | "1999-12-31"
