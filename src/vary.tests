@@ -165,3 +165,38 @@ test "a marked recording accepts just the callers that use each UUID rightly" (m
   player.hear(input)
   expect (player.divergence is none) == mentions.all(one => is_used_rightly(mentions, one.id))
 }
+
+table Change | before: Str                            | after: Str {
+  date       | "2027-01-06"                           | "3918-12-25"
+  time       | "09:30:00"                             | "17:45:59"
+  uuid       | "123e4567-e89b-12d3-a456-426614174000" | "ffffffff-ffff-ffff-ffff-ffffffffffff"
+}
+
+type Changes = List<Change> where it.size <= 4
+type ReadSize = Int where 1 <= it <= 50
+
+// A read's worth of the text at a time, with a dot on another stream after each.
+fn interrupted(stream: Stream, text: Str, size: ReadSize, other: Stream) -> List<Step> {
+  var steps = List<Step>()
+  for chunk in text.bytes.chunks(size) {
+    steps.extend([step_on(stream, chunk.utf8_lossy()), step_on(other, ".")])
+  }
+
+  steps
+}
+
+test "a reply has the caller's details, however it was split" (changes: Changes, size: ReadSize) {
+  before = changes.map(change => change.before).join(" ")
+  after = changes.map(change => change.after).join(" ")
+  steps = interrupted(:stdout, before, size, each(Stream.stdin, Stream.stderr))
+  input = ".".repeat(steps.count(step => step is :input(_)))
+  expect replayed(recording_of(before, steps), after, input) == after
+}
+
+test "an ID can't change in one place alone, however it was split" (size: ReadSize) {
+  change = each(Change.date, Change.uuid)
+  recording = recording_of(change.before, interrupted(:stdin, change.before, size, :stderr))
+  expect replayed(recording, change.before, change.before) is not none
+  expect replayed(recording, change.after, change.before) is none
+  expect replayed(recording, change.before, change.after) is none
+}
