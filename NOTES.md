@@ -43,7 +43,7 @@ Choosing and replaying:
 Recording:
 - With `--no-input`, the helper's input is a pipe that has already ended.
 - For `--vary uuid`, the helper has said a UUID if it wrote it on either output, in either case, even inside a longer number.
-- A UUID that the caller said with output in the middle of it, or next to a digit, can't be marked there. So it's left unmarked everywhere.
+- A detail that the caller said with output in the middle of it can't be marked there, and nor can a UUID next to a digit. So it's left unmarked everywhere.
 - Unless they're merged, stdout and stderr are in the order that the recorder saw them. For writes that are close together, that may not be the helper's order.
 - Likewise, if the caller's input, a signal and the closing of an output are close together, the helper may get them in another order. But input never overtakes a signal, in either mode.
 - Signals are passed on and recorded. SIGWINCH and SIGCONT are only passed on, and replay ignores them. SIGCHLD and SIGTSTP act on the recorder itself, as do those that Stet can't catch: SIGKILL, SIGSTOP, SIGTTIN, SIGTTOU, SIGPIPE, SIGURG, SIGXFSZ, SIGABRT and the faults.

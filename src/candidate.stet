@@ -302,12 +302,13 @@ fn Candidate.pass_step(edit self) -> Bool {
   spec var filled = @track.steps[at]
   match @track.steps[at] {
     :output(sink, bytes) => @owed.add_write(sink, bytes)
-    :repeat(sink, label) => {
-      bytes = match @details[label] {
+    :repeat(sink, repeat) => {
+      detail = match @details[repeat.label] {
         :argument(given) => given[..]
         :input(start, end) => @track.input.bytes_for(start, end)
       }
 
+      bytes = repeat.bytes_from(detail)
       @owed.add_write(sink, bytes)
       spec filled = Step.output(sink, bytes)
     }

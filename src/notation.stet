@@ -4,7 +4,7 @@ import unix
 import ./marks { Label, Mark }
 import ./order { OrderCheck }
 import ./quoting { quote }
-import ./recording { Cue, Ending, Link, Piece, Recording, Sink, Step, Stream, add_step }
+import ./recording { Cue, Ending, Link, Piece, Recording, Repeat, Sink, Step, Stream, add_step }
 
 const first_line = "standin recording 1"
 
@@ -34,7 +34,7 @@ pub fn write(recording: Recording) -> Text {
       :more_input => add_line(edit text, "stdin", "...")
       :cue(cue) => add_line(edit text, "caller", cue_text(cue))
       :output(sink, bytes) => add_bytes(edit text, sink.name, bytes, continues_line)
-      :repeat(sink, label) => add_part(edit text, sink.name, "<{label}>", continues_line)
+      :repeat(sink, repeat) => add_part(edit text, sink.name, repeat_text(repeat), continues_line)
       :close(stream) => add_line(edit text, "close", stream.name)
     }
   }
@@ -79,6 +79,11 @@ fn piece_text(piece: Piece) -> Text {
     :mark(mark, none) => "<{mark.name}>"
     :mark(mark, some(label)) => "<{mark.name} as {label}>"
   }
+}
+
+fn repeat_text(repeat: Repeat) -> Text {
+  (start, end) = repeat.part else return "<{repeat.label}>"
+  "<{repeat.label} {start}..{end}>"
 }
 
 pub fn pieces_text(pieces: [Piece]) -> Text {
@@ -276,10 +281,22 @@ fn Draft.add_output(edit self, sink: Sink, text: Str) {
   for token in take parse_tokens(text) {
     @add_step(match take token {
       :quoted(bytes) => :output(sink, bytes)
-      :bracketed(label) => :repeat(sink, parse_label(label))
+      :bracketed(inside) => :repeat(sink, parse_repeat(inside))
     })
   }
 }
+
+fn parse_repeat(text: Str) -> Repeat {
+  (label, some(range)) = text.cut(' ') else return Repeat { label: parse_label(text) }
+  (from, to) = range.cut_text("..")
+  if parse_size(from) is some(start) and parse_size(to else "") is some(end) and start < end {
+    return Repeat { label: parse_label(label), part: (start, end) }
+  }
+
+  fail Problem { text: "expected a label, or a part of one such as <day 0..4>" }
+}
+
+fn parse_size(text: Str) -> Size? { Size.of(try text.to_u64()) }
 
 fn parse_helper(text: Str) -> Text {
   [:quoted(name)] = parse_tokens(text) else fail Problem { text: "expected one name in quotes" }

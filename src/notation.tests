@@ -146,12 +146,14 @@ test "a reply can repeat a labeled mark, but only one above it" {
 
     stdin  <number as id> "\\n"
     stdout <id> " on " <day> "\\n"
-    stderr <id>
+    stderr <id> <day 0..4>
     exit 0
 
     """
   expect write(parse(text)) == text
   expect problem_with("stdout <id>\nstdin <date as id>") == "3: no mark above has that label"
+  expect problem_with("arg <date as a>\nstdout <a {each("b", "4", "4..", "4..4", "-1..4")}>")
+    == "4: expected a label, or a part of one such as <day 0..4>"
   expect problem_with("stdin <date as a b>")
     == "3: a label is made of letters, digits and underscores"
 }

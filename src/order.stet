@@ -35,9 +35,9 @@ pub fn OrderCheck.admit(edit self, step: Step) -> Fault? {
     }
     :more_input => @closed.add(:stdin)
     :output(sink, _) => if @closed.has(sink) { return :closed }
-    :repeat(sink, label) => {
+    :repeat(sink, repeat) => {
       if @closed.has(sink) { return :closed }
-      if not @labels.has(label) { return :unknown_label }
+      if not @labels.has(repeat.label) { return :unknown_label }
     }
     :close(stream) => @closed.add(stream)
     :cue(:close(:stdin)) => @closed.add(:stdin)

@@ -200,6 +200,11 @@ test "a reply repeats the details that this caller gave" {
   expect player.said() == "dbto do[exit 0]"
 }
 
+test "a reply repeats a part of a detail, as far as that goes" {
+  var player = player_of([`arg <word as w>; stdout <w 1..3> <w 3..9> <w 7..9>; exit 0`], ["abcde"])
+  expect player.said() == "bcde[exit 0]"
+}
+
 const first_id = "22222222-2222-2222-2222-222222222222"
 const second_id = "33333333-3333-3333-3333-333333333333"
 const storing = `stdin "put " <uuid as a> "\n"; stdout "stored\n"`

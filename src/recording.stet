@@ -41,13 +41,23 @@ pub fn Piece.is_open_ended(self) -> Bool { self is :mark(mark, _) and mark.is_op
 // Something that the caller does, apart from writing.
 pub type Cue = close(Stream) | signal(SignalKind)
 
+// What the latest mark with a label matched, or the part of that between two positions.
+pub data Repeat { label: Label, part: (Size, Size)? = none }
+  where part is none or (part is some((start, end)) and start < end)
+
+pub fn Repeat.bytes_from(self, detail: [u8]) -> List<u8> {
+  (start, end) = @part else return detail
+  ahead = detail.first_items(end)
+  ahead[min(start, ahead.size)..]
+}
+
 pub type Step =
   | input(Piece)
   | more_input  // The caller had more to say when the helper stopped listening.
   | cue(Cue)
   | output(Sink, List<u8>)
-  | repeat(Sink, Label)  // The helper writes what the latest mark with this label matched.
-  | close(Stream)        // The helper closes a stream, and keeps running.
+  | repeat(Sink, Repeat)
+  | close(Stream)  // The helper closes a stream, and keeps running.
 
 pub type Ending = exited(u8) | killed(SignalKind)
 

@@ -1,7 +1,7 @@
 // Puts marks in a fresh recording, for --vary, so that the tester needn't edit it.
 import ./marks { Label, Mark }
 import ./matcher
-import ./recording { Piece, Recording, Sink, Step, Stream, add_step }
+import ./recording { Piece, Recording, Repeat, Sink, Step, Stream, add_step }
 
 // Only these can be recognized by their shape alone.
 pub table Kind | mark: Mark {
@@ -12,6 +12,39 @@ pub table Kind | mark: Mark {
 
 data Found { start: Int, end: Int, mark: Mark }
 
+// All that was said on one stream, or in one argument.
+type Transcript {
+  bytes: List<u8> = [],
+  breaks: Set<Int> = Set(),  // the positions at which some other step came
+}
+
+fn transcript_of(steps: [Step], stream: Stream) -> Transcript {
+  var said = Transcript {}
+  for step in steps {
+    match step {
+      :input(:exact(bytes)) if stream is :stdin => said.bytes.extend(bytes)
+      :output(sink, bytes) if sink == stream => said.bytes.extend(bytes)
+      else => said.breaks.add(said.bytes.size)
+    }
+  }
+
+  said
+}
+
+// One of the helper's outputs, as it's rewritten a step at a time.
+type Replies {
+  sink: Sink,
+  bytes: List<u8>,
+  details: List<Found>,
+  bytes_done: Size = 0,
+  details_done: Size = 0,
+}
+
+fn Replies.new(steps: [Step], sink: Sink, kinds: [Kind]) -> Replies {
+  said = transcript_of(steps, sink)
+  Replies { sink, details: said.find_details(kinds), bytes: take said.bytes }
+}
+
 type Labels {
   by_detail: Map<List<u8>, Label> = Map(),  // the details that the caller has given so far
   fixed: Set<List<u8>>,                     // those that mustn't be marked
@@ -21,17 +54,23 @@ type Labels {
 pub fn mark_details(edit recording: Recording, kinds: [Kind]) {
   if kinds.is_empty() { return }
 
-  var labels = Labels { fixed: if kinds.has(:uuid) { fixed_uuids(recording) } else { Set() } }
+  var labels = Labels { fixed: transcript_of(recording.steps, :stdin).interrupted_details(kinds) }
+  if kinds.has(:uuid) { labels.fixed.add_all(fixed_uuids(recording)) }
   for edit argument in recording.arguments {
     argument = argument.flat_map(piece => labels.mark(piece, kinds))
   }
 
+  var output = Replies.new(recording.steps, :stdout, kinds)
+  var errors = Replies.new(recording.steps, :stderr, kinds)
   for step in take replace(edit recording.steps, []) {
     match step {
       :input(piece) => for part in take labels.mark(piece, kinds) {
         recording.steps.push(:input(part))
       }
-      :output(sink, bytes) => recording.steps.append(labels.repeat_in(sink, bytes, kinds))
+      :output(sink, bytes) => {
+        edit replies = if sink is :stdout { output } else { errors }
+        recording.steps.append(replies.next_steps(bytes.size, labels))
+      }
       :more_input | :cue(_) | :repeat(_, _) | :close(_) => recording.steps.push(step)
     }
   }
@@ -39,8 +78,9 @@ pub fn mark_details(edit recording: Recording, kinds: [Kind]) {
 
 fn Labels.mark(edit self, piece: Piece, kinds: [Kind]) -> List<Piece> {
   :exact(bytes) = piece else return [piece]
+  said = Transcript { bytes }
   var pieces = List<Piece>(), done = 0
-  for found in find_details(bytes, kinds) {
+  for found in said.find_details(kinds) {
     if @fixed.has(bytes[found.start..found.end]) { continue }
     if found.start > done { pieces.push(:exact(bytes[done..found.start])) }
     fresh: Label = "{found.mark.name}{@by_detail.size + 1}"
@@ -52,16 +92,31 @@ fn Labels.mark(edit self, piece: Piece, kinds: [Kind]) -> List<Piece> {
   pieces
 }
 
-fn Labels.repeat_in(self, sink: Sink, bytes: [u8], kinds: [Kind]) -> List<Step> {
-  var steps = List<Step>(), done = 0
-  for found in find_details(bytes, kinds) {
-    label = @by_detail.get(bytes[found.start..found.end]) else continue
-    add_step(edit steps, :output(sink, bytes[done..found.start]))
-    steps.push(:repeat(sink, label))
-    done = found.end
+// Returns the next `size` bytes, with a repeat for each detail that the caller has given. One that
+// another step interrupted is repeated in parts, so that no byte moves past that step.
+fn Replies.next_steps(edit self, size: Size, labels: Labels) -> List<Step> {
+  var steps = List<Step>()
+  end = @bytes_done + size
+  while @details.get(@details_done) is some(found) and found.start < end {
+    if labels.by_detail.get(@bytes[found.start..found.end]) is some(label) {
+      from = max(found.start, @bytes_done)
+      to = min(found.end, end)
+      var repeat = Repeat { label }
+      if from > found.start or to < found.end {
+        repeat.part = (from - found.start, to - found.start)
+      }
+
+      add_step(edit steps, :output(@sink, @bytes[@bytes_done..from]))
+      steps.push(:repeat(@sink, repeat))
+      @bytes_done = to
+      if to < found.end { break }
+    }
+
+    @details_done += 1
   }
 
-  add_step(edit steps, :output(sink, bytes[done..]))
+  add_step(edit steps, :output(@sink, @bytes[@bytes_done..end]))
+  @bytes_done = end
   steps
 }
 
@@ -101,14 +156,15 @@ fn fixed_uuids(recording: Recording) -> Set<List<u8>> {
 // Another stream can interrupt a UUID, so this takes the tail of what came before on this stream,
 // and returns the next one.
 fn Survey.note(edit self, stream: Stream, tail: [u8], bytes: [u8]) -> List<u8> {
-  joined = concat([tail, bytes])
+  said = Transcript { bytes: concat([tail, bytes]), breaks: Set.of([tail.size]) }
+  joined = said.bytes[..]
   for start in 0..joined.size - first_dash {
     if joined[start + first_dash] != '-' or not has_shape_at(joined, start, @shape) { continue }
 
     uuid = joined[start..start + @shape.size]
     if stream is not :stdin {
       if not @given.has(uuid) { @told.add(uuid.lower_ascii()) }
-    } else if start < tail.size or not is_detail_at(bytes, start - tail.size, @shape) {
+    } else if start < tail.size or not said.has_detail_at(start, @shape) {
       @fixed.add(uuid)
     } else if not @given.has(uuid) {
       if @told.has(uuid.lower_ascii()) { @fixed.add(uuid) } else { @given.add(uuid) }
@@ -118,12 +174,23 @@ fn Survey.note(edit self, stream: Stream, tail: [u8], bytes: [u8]) -> List<u8> {
   copy joined.last_items(@shape.size - 1)
 }
 
-fn find_details(bytes: [u8], kinds: [Kind]) -> List<Found> {
+// A mark can't have a step in the middle of it, so the caller has to say these as they were.
+fn Transcript.interrupted_details(self, kinds: [Kind]) -> Set<List<u8>> {
+  var details = Set<List<u8>>()
+  for found in @find_details(kinds) {
+    for at in found.start + 1..found.end {
+      if @breaks.has(at) { details.add(@bytes[found.start..found.end]) }
+    }
+  }
+
+  details
+}
+
+fn Transcript.find_details(self, kinds: [Kind]) -> List<Found> {
   shapes = kinds.map(kind => (kind.mark, kind.mark.symbols()))
   var found = List<Found>(), start = 0
-  while start < bytes.size {
-    if shapes.first_where(((_, shape)) => is_detail_at(bytes, start, shape))
-        is some((mark, shape)) {
+  while start < @bytes.size {
+    if shapes.first_where(((_, shape)) => @has_detail_at(start, shape)) is some((mark, shape)) {
       found.push(Found { start, end: start + shape.size, mark })
       start += shape.size
     } else {
@@ -135,10 +202,11 @@ fn find_details(bytes: [u8], kinds: [Kind]) -> List<Found> {
 }
 
 // One that's only part of a longer number doesn't count.
-fn is_detail_at(bytes: [u8], start: Int, shape: [matcher.Symbol]) -> Bool {
-  not is_digit_at(bytes, start - 1)
-    and has_shape_at(bytes, start, shape)
-    and not is_digit_at(bytes, start + shape.size)
+fn Transcript.has_detail_at(self, start: Int, shape: [matcher.Symbol]) -> Bool {
+  end = start + shape.size
+  has_shape_at(@bytes, start, shape)
+    and (not is_digit_at(@bytes, start - 1) or @breaks.has(start))
+    and (not is_digit_at(@bytes, end) or @breaks.has(end))
 }
 
 fn has_shape_at(bytes: [u8], start: Int, shape: [matcher.Symbol]) -> Bool {
