@@ -160,6 +160,15 @@ class Pressure(Case):
             self.expect_exit(process, 3)
             self.expect(process.stdout, bytes(100000))
 
+    def test_many_signals(self):
+        self.write_recording("a", *['stdout "."', "caller sends SIGUSR1"] * 6000, "exit 0")
+        process, deadline = self.start("replay", "tapes", "h"), time.monotonic() + PATIENCE
+        for _ in range(6000):
+            self.expect(process.stdout, b".")
+            process.send_signal(signal.SIGUSR1)
+            self.assertLess(time.monotonic(), deadline)
+        self.expect_exit(process, 0)
+
     def test_many_short_turns(self):
         for args in both_modes("exec cat"):
             process = self.start(*args)
