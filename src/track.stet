@@ -134,7 +134,7 @@ pub fn Track.notice(edit self, cue: Cue) {
 
 // Returns a cue that the caller has given, but that the recording hasn't reached.
 pub fn Track.early_cue(self) -> Cue? {
-  @cues_heard.first_where(cue => @is_ahead_in(cue) and not @was_hidden(cue))
+  Set.of(@cues_heard).keys().first_where(cue => @is_ahead_in(cue) and not @was_hidden(cue))
 }
 
 // The recorder can't see the end of an input that the helper has stopped listening to.
