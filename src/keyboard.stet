@@ -53,4 +53,6 @@ pub fn without_added_returns(conn: ConnId, output: [u8]) -> List<u8> {
 }
 
 // A terminal turns CR into LF until it's raw, so which one we get for Enter depends on timing.
-pub fn with_enter_as_newline(keys: [u8]) -> List<u8> { keys.replace("\r", "\n") }
+pub fn with_enter_as_newline(keys: [u8]) -> List<u8> {
+  keys.map(key => if key == '\r' { u8('\n') } else { key })
+}

@@ -105,8 +105,14 @@ fn fits(saved: Saved, arguments: [Text]) -> Bool {
 }
 
 pub fn Player.hear(edit self, bytes: [u8]) {
-  claim @uses_terminal or @input.is_prefix_of(old @input + bytes)
-  claim @uses_terminal or @divergence is not none or @input == old @input + bytes
+  spec meant = if old @uses_terminal {
+    bytes.map(key => if key == '\r' { u8('\n') } else { key })
+  } else {
+    bytes
+  }
+
+  claim @input.is_prefix_of(old @input + meant)
+  claim @divergence is not none or @input == old @input + meant
 
   if @uses_terminal { @narrow(keyboard.with_enter_as_newline(bytes)) } else { @narrow(bytes) }
 }
