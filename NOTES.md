@@ -10,8 +10,26 @@
   over 64 KB unread until it gets a signal. The recorder may then see the end only after that signal,
   while the stand-in sees it at once. Such a caller needs a `--settle` that's longer than its pause.
 - **Is rule 4 worth repacking a pipe?** Today it is, so a caller can leave a full pipe unread until
-  the exit. The price is that another process that's writing to the same stalled pipe may have its
-  bytes reordered. Enlarging the pipe would be better, but Stet has no call for that.
+  the exit. The price is that another process with bytes in the same stalled pipe, and more to write,
+  has them reordered. Enlarging the pipe would be better, but Stet has no call for that.
+- **Is rule 4 worth exiting ahead of unread output?** Today the recorder does after 5 s. So if the
+  reader was only slow, the next command's output can come before the last of this one's. A caller
+  that would hang the real helper by not reading also gets through, and so does its replay. The
+  alternative is to hang some callers that finish without the recorder.
+- **Should a recording that was made with `2>&1` serve a caller whose outputs are apart?** Today it's
+  refused, since its errors can't be told from its output. That includes one that's made in a script
+  whose log merges them, unless it says `--pipes`. The alternative is to give everything on stdout.
+- **Should `--vary` mark a detail that output interrupted in the input?** Today it doesn't, so replay
+  refuses a new value. That happens to typed input, and by chance to input of over 64 KB. Holding that
+  output back until the detail is whole would work, but would hang a caller that waits for each echo.
+- **On a socket, does the end of input count as closing the output?** Today it does, where a recording
+  waits for `caller closes stdout`, so what follows can come early. Stet shows the two alike, and the
+  alternative is to hang a caller that really closes the socket.
+- **Should processes that the helper leaves behind be relayed to their end?** Today they get 1 s, and
+  later output is lost without a word. Waiting would hang a caller whose helper starts a daemon.
+- **Should a helper on pipes have its own process group?** Today it shares the recorder's, so that it
+  can prompt on /dev/tty. The price is that it often gets a Ctrl-C twice. Nor is job control relayed:
+  stopping just the recorder doesn't stop the helper, or the other way around.
 
 ## Rules that must always hold
 1. I never get a reply before I've sent all the input that came before it in the recording.
@@ -53,7 +71,7 @@ Recording:
 - Output from processes that the helper leaves behind is relayed for 1 s after its exit.
 - Nothing is saved if the recorder is killed or the helper can't start, which exits with 127 or 126 as in a shell. Nor is it after output that couldn't be written, as on a full disk, or a helper's death by signal 16, 32 or 33. Those exit with 125, like a failed save.
 - The helper gets the caller's descriptors above 2. What it does with them isn't recorded, and in replay they stay open until the exit.
-- The helper doesn't get variables whose names begin with `STET_`.
+- The helper doesn't get variables whose names begin with `STET_`. It doesn't inherit the ignoring of SIGPIPE, or on a terminal, of any signal.
 - In both modes, if the caller has sent a signal that stops programs, unread output holds up the exit for only 2 s.
 - Whenever either mode exits ahead of its output, a /bin/dd is left behind to deliver that. On a terminal, those last lines may gain a CR.
 - In both modes, if the last 8 KB or less of an output has had no room in its pipe for 500 ms, what's unread there is taken out and written again, tightly packed. That needs /proc and GNU's /bin/dd. Without them, rule 4 only covers a caller that leaves up to 56 KB unread until the exit. If another process is writing to the same pipe just then, its bytes may be reordered.
